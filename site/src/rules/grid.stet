@@ -1,0 +1,47 @@
+// The country is a grid of hexagons, numbered row by row. Odd rows sit half a place to the right.
+
+pub const columns = 20
+pub const rows = 13
+pub const place_count = columns * rows
+
+pub type Place = Int where 0 <= it < place_count
+
+pub fn place_at(column: Int, row: Int) -> Place? {
+  if 0 <= column < columns and 0 <= row < rows { row * columns + column } else { none }
+}
+
+pub fn column_of(place: Place) -> Int { place % columns }
+
+pub fn row_of(place: Place) -> Int { place / columns }
+
+// How far a place is from the west edge, in halves of a place.
+fn halves_east(place: Place) -> Int { column_of(place) * 2 + row_of(place) % 2 }
+
+// The fewest steps from one place to another, over open country.
+pub fn distance(a: Place, b: Place) -> Int {
+  down = (row_of(a) - row_of(b)).abs()
+  halves_across = (halves_east(a) - halves_east(b)).abs()
+  down + max(halves_across - down, 0) / 2
+}
+
+pub fn neighbors(place: Place) -> List<Place> {
+  var found = List<Place>()
+  for row in row_of(place) - 1..=row_of(place) + 1 {
+    for column in column_of(place) - 1..=column_of(place) + 1 {
+      if place_at(column, row) is some(other) and distance(place, other) == 1 { found.push(other) }
+    }
+  }
+
+  found
+}
+
+// A shortest chain of neighbors from one place to another, with both ends.
+pub fn line(from: Place, to: Place) -> List<Place> {
+  var places: List<Place> = [from], here = from
+  while here != to {
+    here = neighbors(here).min_by(next => distance(next, to)) else panic("a place has neighbors")
+    places.push(here)
+  }
+
+  places
+}
