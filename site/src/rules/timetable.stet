@@ -1,0 +1,171 @@
+// The day's bookings. Other modules can't change a Timetable, so its rules hold whatever they do.
+import ./day { Tick }
+import ./grid { Place }
+import ./network { Network }
+import ./search
+import ./stops { Atlas, Stop, place_of, stop_at, tick_of }
+
+// `due` may well be earlier than `sent`. `order` says which of the day's orders it belongs to.
+pub data Parcel { from: Place, to: Place, sent: Tick, due: Tick, order: Size = 0 }
+
+pub fn Parcel.start(self) -> Stop { stop_at(@from, @sent) }
+
+pub fn Parcel.is_delivered_at(self, stop: Stop) -> Bool {
+  place_of(stop) == @to and tick_of(stop) <= @due
+}
+
+// A ride has its stops in the order that the parcel lives them. Each step ages it by one tick.
+pub data Booking { parcel: Parcel, ride: List<Stop> } where ride.size > 0
+
+// An unbroken chain of steps, from where and when the parcel is sent to where it's going, on time.
+pub spec fn is_ride(network: Network, parcel: Parcel, ride: [Stop]) -> Bool {
+  ride.size > 0
+    and place_of(ride[0]) == parcel.from
+    and tick_of(ride[0]) == parcel.sent
+    and place_of(ride[ride.size - 1]) == parcel.to
+    and tick_of(ride[ride.size - 1]) <= parcel.due
+    and every i in 1..ride.size { network.allows(ride[i - 1], ride[i]) }
+}
+
+// Any number of parcels can wait at a station. Every other step has room for one.
+pub fn is_wait(from: Stop, to: Stop) -> Bool { place_of(from) == place_of(to) }
+
+pub spec fn takes_room(ride: [Stop], from: Stop, to: Stop) -> Bool {
+  not is_wait(from, to) and any i in 1..ride.size { ride[i - 1] == from and ride[i] == to }
+}
+
+pub spec fn is_booked(bookings: [Booking], from: Stop, to: Stop) -> Bool {
+  any booking in bookings { takes_room(booking.ride, from, to) }
+}
+
+pub spec fn fits_beside(bookings: [Booking], ride: [Stop]) -> Bool {
+  every i in 1..ride.size { not is_booked(bookings, ride[i - 1], ride[i]) }
+}
+
+// No line or tunnel is used twice in the same tick, whether by two parcels or by one and its
+// double.
+pub spec fn never_overbooks(bookings: [Booking]) -> Bool {
+  every p, one in bookings {
+    every q, other in bookings {
+      every i in 1..one.ride.size {
+        every j in 1..other.ride.size {
+          if one.ride[i - 1] == other.ride[j - 1] and one.ride[i] == other.ride[j] {
+            (p == q and i == j) or place_of(one.ride[i - 1]) == place_of(one.ride[i])
+          }
+        }
+      }
+    }
+  }
+}
+
+// `unbooked` is the network's atlas, less the steps that have been taken.
+pub type Timetable {
+  pub readonly network: Network,
+  pub readonly bookings: List<Booking> = [],
+  pub readonly refused: List<Parcel> = [],
+  unbooked: Atlas,
+}
+  claim every booking in @bookings { is_ride(@network, booking.parcel, booking.ride) }
+  claim never_overbooks(@bookings)
+  // Each parcel has the shortest ride that meets its deadline in the space that was still unbooked.
+  claim every i, booking in @bookings {
+    every other: List<Stop> {
+      if is_ride(@network, booking.parcel, other) and fits_beside(@bookings[..i], other) {
+        booking.ride.size <= other.size
+      }
+    }
+  }
+  // A parcel is refused only if there's no ride left for it.
+  claim every parcel in @refused {
+    every other: List<Stop> {
+      not (is_ride(@network, parcel, other) and fits_beside(@bookings, other))
+    }
+  }
+  claim every from: Stop {
+    every to: Stop {
+      @unbooked[from].has(to) == (@network.allows(from, to) and not is_booked(@bookings, from, to))
+    }
+  }
+
+spec fn Timetable.times_listed(self, parcel: Parcel) -> Int {
+  @bookings.count(booking => booking.parcel == parcel) + @refused.count(other => other == parcel)
+}
+
+// Books the parcels one at a time, with the earliest deadline first.
+pub fn Timetable.new(network: Network, parcels: [Parcel]) -> Timetable {
+  claim result.network == network
+
+  // No parcel is lost or made up.
+  claim every parcel: Parcel {
+    result.times_listed(parcel) == parcels.count(other => other == parcel)
+  }
+
+  queue = parcels.sorted_by(parcel => parcel.due)
+  var timetable = Timetable { network, unbooked: network.atlas() }
+  for i, next in queue {
+    invariant timetable.network == network
+    invariant every parcel: Parcel {
+      timetable.times_listed(parcel) == queue[..i].count(other => other == parcel)
+    }
+
+    timetable.book(next)
+  }
+
+  timetable
+}
+
+fn Timetable.book(edit self, parcel: Parcel) {
+  claim @network == old @network
+  claim every other: Parcel {
+    @times_listed(other) == (old self).times_listed(other) + Int(other == parcel)
+  }
+
+  found = search.shortest_path(@unbooked, parcel.start(), stop => parcel.is_delivered_at(stop))
+  if found is some(ride) {
+    prove fits_beside(@bookings, ride)
+    reserve(edit @unbooked, ride)
+    @bookings.push(Booking { parcel, ride })
+  } else {
+    @refused.push(parcel)
+  }
+}
+
+fn reserve(edit atlas: Atlas, ride: [Stop]) {
+  claim every from: Stop {
+    every to: Stop {
+      atlas[from].has(to) == ((old atlas)[from].has(to) and not takes_room(ride, from, to))
+    }
+  }
+
+  for i in 1..ride.size {
+    invariant every from: Stop {
+      every to: Stop {
+        is_taken = not is_wait(from, to) and any j in 1..i { ride[j - 1] == from and ride[j] == to }
+        atlas[from].has(to) == ((old atlas)[from].has(to) and not is_taken)
+      }
+    }
+
+    if not is_wait(ride[i - 1], ride[i]) { atlas[ride[i - 1]].retain(next => next != ride[i]) }
+  }
+}
+
+// Take any step of any ride that doesn't simply go on to the next tick. It's a parcel leaving a
+// tunnel, and that same parcel enters the tunnel later, by just the hours that it's set to. No
+// other step shares that leaving or that entering, so they match one for one.
+pub proof fn tunnels_balance(timetable: Timetable, p: Int, i: Int) {
+  require 0 <= p < timetable.bookings.size and 1 <= i < timetable.bookings[p].ride.size
+
+  spec entering = timetable.bookings[p].ride[i - 1]
+  spec leaving = timetable.bookings[p].ride[i]
+
+  require tick_of(leaving) != tick_of(entering) + 1
+
+  claim tick_of(entering) > tick_of(leaving)
+  claim any tunnel in timetable.network.tunnels { tunnel.carries(entering, leaving) }
+  claim every q, other in timetable.bookings {
+    every j in 1..other.ride.size {
+      (from, to) = (other.ride[j - 1], other.ride[j])
+      if tick_of(to) <= tick_of(from) and (from == entering or to == leaving) { q == p and j == i }
+    }
+  }
+}

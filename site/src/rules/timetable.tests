@@ -1,0 +1,130 @@
+import ./network { Hours, Track, Tunnel }
+
+// A straight line from a station at place 0 to one at place 4. A tunnel leads from 3 back to 1.
+fn loop_line(hours: Hours) -> Network {
+  Network {
+    stations: [0, 4],
+    tracks: List.filled_by(4, i => Track.between(i, i + 1)),
+    tunnels: [Tunnel { mouth: 3, exit: 1, hours }],
+  }
+}
+
+fn route(booking: Booking) -> List<(Int, Int)> {
+  booking.ride.map(stop => (Int(place_of(stop)), Int(tick_of(stop))))
+}
+
+test "a parcel with time to spare leaves the tunnel alone" {
+  timetable = Timetable(loop_line(1), [Parcel { from: 0, to: 4, sent: 40, due: 44 }])
+  expect route(timetable.bookings[0]) == [(0, 40), (1, 41), (2, 42), (3, 43), (4, 44)]
+}
+
+test "a parcel goes through a tunnel as often as its deadline needs" {
+  timetable = Timetable(loop_line(1), [Parcel { from: 0, to: 4, sent: 40, due: 40 }])
+  expect route(timetable.bookings[0]).map(stop => stop.1)
+    == [40, 41, 42, 43, 39, 40, 41, 37, 38, 39, 40]
+}
+
+test "a parcel that can't be on time is refused" {
+  parcel = Parcel { from: 0, to: 4, sent: 40, due: 43 }
+  timetable = Timetable(loop_line(0), [parcel])
+  expect timetable.bookings.is_empty() and timetable.refused == [parcel]
+}
+
+test "evening freight that's due first keeps a morning parcel waiting" {
+  morning = Parcel { from: 0, to: 4, sent: 30, due: 50 }
+  evening = Parcel { from: 0, to: 4, sent: 68, due: 34 }
+  timetable = Timetable(loop_line(10), [morning, evening])
+  expect timetable.bookings.map(booking => booking.parcel) == [evening, morning]
+  expect route(timetable.bookings[1]) == [(0, 30), (0, 31), (1, 32), (2, 33), (3, 34), (4, 35)]
+}
+
+test "one parcel's doubles can fill a line that the next one needs" {
+  parcels = List.filled_by(3, i => Parcel { from: 0, to: 4, sent: 40 + i, due: 30 + i })
+  expect Timetable(loop_line(1), parcels).refused == [parcels[2]]
+}
+
+test "parcels pass each other on a track's two lines" {
+  up = Parcel { from: 0, to: 4, sent: 10, due: 14 }
+  down = Parcel { from: 4, to: 0, sent: 11, due: 15 }
+  expect Timetable(loop_line(0), [up, down]).bookings.size == 2
+}
+
+test "a parcel sent as the day ends can still be delivered as it begins" {
+  network = Network { stations: [], tracks: [], tunnels: [Tunnel { mouth: 0, exit: 1, hours: 24 }] }
+  timetable = Timetable(network, [Parcel { from: 0, to: 1, sent: 96, due: 0 }])
+  expect route(timetable.bookings[0]) == [(0, 96), (1, 0)]
+}
+
+// ## Small railways, against a plain model
+
+type Spot = Int where 0 <= it < 4
+type Early = Int where 0 <= it < 12
+type Setting = Int where 0 <= it < 3
+type Visit = (Int, Int)
+
+fn plain_steps(network: Network, visit: Visit) -> List<Visit> {
+  (place, tick) = visit
+  var steps = List<Visit>()
+  if network.stations.has(place) { steps.push((place, tick + 1)) }
+  for track in network.tracks {
+    if track.low == place { steps.push((Int(track.high), tick + 1)) }
+    if track.high == place { steps.push((Int(track.low), tick + 1)) }
+  }
+
+  for tunnel in network.tunnels {
+    if tunnel.mouth == place and tunnel.hours > 0 {
+      steps.push((Int(tunnel.exit), tick - 4 * tunnel.hours))
+    }
+  }
+
+  steps.filter(step => 0 <= step.1 <= 96)
+}
+
+// Keeps the set of everywhere that the parcel could have got to, until that stops growing.
+fn fewest_steps(network: Network, parcel: Parcel, taken: Set<(Visit, Visit)>) -> Int? {
+  var reached = Set<Visit>(), steps = 0
+  reached.add((Int(parcel.from), Int(parcel.sent)))
+  loop {
+    if reached.any(visit => visit.0 == parcel.to and visit.1 <= parcel.due) { return steps }
+    before = copy reached
+    for visit in before {
+      for next in plain_steps(network, visit) {
+        if not taken.has((visit, next)) { reached.add(next) }
+      }
+    }
+
+    if reached.size == before.size { return none }
+    steps += 1
+  }
+}
+
+test "bookings agree with a plain model" (
+  pairs: List<(Spot, Spot)>,
+  settings: (Setting, Setting),
+  orders: [(Spot, Spot, Early, Early); 8],
+) {
+  network = Network {
+    stations: [0, 2],
+    tracks: pairs.filter(((a, b)) => a != b).map(((a, b)) => Track.between(a, b)),
+    tunnels: [
+      Tunnel { mouth: 1, exit: 3, hours: settings.0 },
+      Tunnel { mouth: 2, exit: 1, hours: settings.1 },
+    ],
+  }
+
+  timetable =
+    Timetable(network, orders.map(((from, to, sent, due)) => Parcel { from, to, sent, due }))
+
+  var taken = Set<(Visit, Visit)>()
+  for booking in timetable.bookings {
+    visits = route(booking)
+    expect fewest_steps(network, booking.parcel, taken) == visits.size - 1
+    for i in 1..visits.size {
+      expect plain_steps(network, visits[i - 1]).has(visits[i])
+      expect not taken.has((visits[i - 1], visits[i]))
+      if visits[i - 1].0 != visits[i].0 { taken.add((visits[i - 1], visits[i])) }
+    }
+  }
+
+  for parcel in timetable.refused { expect fewest_steps(network, parcel, taken) is none }
+}
