@@ -8,6 +8,10 @@ pub data Track { low: Place, high: Place } where low < high
 
 pub fn Track.between(a: Place, b: Place) -> Track { Track { low: min(a, b), high: max(a, b) } }
 
+pub fn tracks_through(places: [Place]) -> List<Track> {
+  List.filled_by(max(places.size - 1, 0), i => Track.between(places[i], places[i + 1]))
+}
+
 pub fn Track.touches(self, place: Place) -> Bool { @low == place or @high == place }
 
 // How long before going in a parcel comes out. A tunnel that's set to 0 is shut.

@@ -1,0 +1,40 @@
+// Ashby is at place 41, with a pond at 44 and a bridge at 45. Two tunnels are on the row below.
+fn small_plan() -> Plan {
+  picture = ".".repeat(40) + ".A..~=".pad_end(20, '.') + "......1.x.2.y".pad_end(200, '.')
+  Plan(Country(picture), Budget { rail: 3, hours: 6 })
+}
+
+test "a country is read from its picture" {
+  land = small_plan().country
+  expect land.name_of(41) == "Ashby"
+  expect land.sites() == [41, 66, 70, 68, 72]
+  expect land.tracks_along("A 3,2; 1 7,3")
+    == [Track.between(41, 42), Track.between(42, 43), Track.between(66, 67)]
+}
+
+test "track goes between neighbors on open land, while the rail lasts" {
+  var plan = small_plan()
+  expect plan.lay(Track.between(41, 42)) == :laid
+  expect plan.lay(Track.between(42, 41)) == :already_there
+  expect plan.lay(Track.between(43, 44)) == :blocked  // This is the pond.
+  expect plan.lay(Track.between(41, 21)) == :blocked  // Ashby's houses are here.
+  expect plan.lay(Track.between(39, 40)) == :blocked  // These are at opposite edges.
+  expect plan.lay(Track.between(45, 65)) == :laid
+  expect plan.lay(Track.between(65, 66)) == :laid
+  expect plan.lay(Track.between(66, 67)) == :out_of_rail
+  plan.lift(Track.between(41, 42))
+  expect plan.lay(Track.between(66, 67)) == :laid
+}
+
+test "the tunnels share their hours" {
+  var plan = small_plan()
+  plan.set_hours(0, 4)
+  plan.set_hours(1, 5)
+  expect plan.network().tunnels
+    == [Tunnel { mouth: 66, exit: 68, hours: 4 }, Tunnel { mouth: 70, exit: 72, hours: 2 }]
+}
+
+test "any sketch can be built, and what's built reads back the same" (sketch: Sketch) {
+  plan = small_plan().rebuilt(sketch)
+  expect plan.rebuilt(plan.sketch()) == plan
+}
