@@ -27,7 +27,7 @@ task find_gpu {
 task draw {
   run while @has_gpu == true and @map_canvas is some(canvas)
 
-  scenery = Scene(week.puzzle_for(:monday).start.country)
+  scenery = Scene(week.puzzle_for(:monday).start)
   loop {
     _ = await Window.next_frame()
     graphics.resize_to_display(canvas)

@@ -1,17 +1,17 @@
-import test_tabs { css, open_blank_tab, wait }
+import test_tabs
+import ./looking { hue, look, open_page, redraw, spot }
 
 with test_tabs
 
-test "the river is blue and the fields are green" {
-  tab = open_blank_tab()
-  tab.add_gpu()
-  tab.resize(640, 400)
-  tab.visit("/")
-  wait(50ms)
-  viewport = Viewport { size: vec2(640, 400) }
-  (wet, dry) =
-    (viewport.pixel_of(layout.center_at(1, 7)), viewport.pixel_of(layout.center_at(9, 9)))
-  river = tab.color_at(css("#map"), wet.x, wet.y)
-  field = tab.color_at(css("#map"), dry.x, dry.y)
-  expect river.b > river.r + 40 and field.g > field.b + 40
+test "the country is drawn where its map says" {
+  set_time_limit(120s)
+  tab = open_page()
+  redraw(tab)
+  expect hue(look(tab, spot(1, 7))) == :blue  // The river.
+  expect hue(look(tab, spot(10, 9))) == :green  // A field.
+  expect hue(look(tab, spot(18, 1))) == :gray  // A mountain.
+  expect hue(look(tab, spot(11, 1, south: 0.2))) == :yellow  // An oak.
+  expect hue(look(tab, spot(2, 4, south: -1))) == :red  // The roof of Ashby's station.
+  expect hue(look(tab, spot(17, 4, east: 0.2, south: -0.5))) == :violet  // The tunnel's mouth.
+  expect hue(look(tab, spot(17, 10, east: 0.2, south: -0.5))) == :violet  // Its exit.
 }

@@ -13,7 +13,7 @@ pub fn new() -> Puzzle {
      . . . . . . . . . . . . . . . . . . . .
     ~ ~ ~ . . ~ ~ ~ ~ ~ ~ ~ . . . . . . ~ ~
      ~ ~ ~ ~ ~ ~ . . . . . ~ ~ ~ ~ ~ ~ ~ ~ ~
-    . . . ~ ~ . . . . . . . . ~ ~ . . . . .
+    . . . . ~ . . . . . . . . ~ ~ . . . . .
      . . . . . . . . . . . . . . . . . . . ^
     . . B . . . . . . . . . . . . . . x . ^
      . . . . . T T . . . . T . . . . . . . T

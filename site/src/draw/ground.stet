@@ -55,10 +55,10 @@ pub fn survey(country: Country) -> g.Texture {
       pass.draw_quads(
         gpu.Buffer.of(patches(country)),
         :add,
-        patch => Quad.square(patch.at, 1.5),
+        patch => Quad.square(patch.at, 1.7),
         (pixel, patch) => {
           channel_of(patch.land)
-            .with_alpha(exp((pixel.position_2d() - patch.at).length_squared() * -3.2) * 0.88)
+            .with_alpha(exp((pixel.position_2d() - patch.at).length_squared() * -2.3) * 0.66)
         },
       )
     },
