@@ -9,6 +9,8 @@ test "the country is drawn where its map says" {
   redraw(tab)
   expect hue(look(tab, spot(1, 7))) == :blue  // The river.
   expect hue(look(tab, spot(10, 9))) == :green  // A field.
+  expect hue(look(tab, spot(8, 5))) == :gray  // The middle of a track.
+  expect hue(look(tab, spot(8, 2))) == :gray  // Cobnut's yard.
   expect hue(look(tab, spot(18, 1))) == :gray  // A mountain.
   expect hue(look(tab, spot(11, 1, south: 0.2))) == :yellow  // An oak.
   expect hue(look(tab, spot(2, 4, south: -1))) == :red  // The roof of Ashby's station.

@@ -2,51 +2,87 @@
 import browser
 import gpu
 import graphics as g
-import shading { Rgb, rgb, vec2 }
+import shading { Quad, Rgb, Vec2, rgb, vec2 }
 import ../rules/plan { Plan }
 import ./ground
 import ./layout { Viewport, center_of }
+import ./paint { Brush }
 import ./props { Prop }
+import ./rails { Layer }
+import ./railway { Bend, Railway }
 import ./sky { Sky }
 
 const shadow_color: Rgb = rgb(0.004, 0.012, 0.03)
 
 // What stays on the GPU for as long as the plan is the same.
-pub type Scene { land: g.Texture, props: gpu.Buffer<Prop> }
+pub type Scene {
+  land: g.Texture,
+  bends: gpu.Buffer<Bend>,
+  yards: gpu.Buffer<Vec2>,
+  props: gpu.Buffer<Prop>,
+}
 
 pub fn Scene.new(plan: Plan) -> Scene {
-  busy = plan.country.sites().map(center_of)
+  shape = Railway(plan)
   Scene {
     land: ground.survey(plan.country),
-    props: gpu.Buffer.of(props.arrange(plan.country, plan.network().tunnels, busy)),
+    bends: gpu.Buffer.of(shape.bends()),
+    yards: gpu.Buffer.of(plan.country.sites().map(center_of)),
+    props: gpu.Buffer.of(props.arrange(plan.country, plan.network().tunnels, shape.busy_points())),
   }
 }
 
 pub fn Scene.draw(self, canvas: HTMLCanvasElement, viewport: Viewport, sky: Sky) {
   frame = g.Frame.new(canvas)
-  pixel_size = viewport.camera().size.y / F32(frame.height)
+  softness = viewport.camera().size.y / F32(frame.height)
   frame.render_to_screen(shading.black, (edit pass) => {
     pass.camera = viewport.camera()
     pass.fill(
       pixel => ground.color_at(pixel.position_2d(), @land, sky) * sky.light_at(pixel.position_2d())
     )
-    pass.draw_quads(
-      @props,
-      :alpha,
-      prop => prop.quad(sky.shadow),
-      (pixel, prop) => {
-        shadow_color.with_alpha(
-          prop.color_at(pixel.uv, pixel_size * 4, sky.light, sky).a * sky.shadow_depth
-        )
-      },
-    )
-    pass.draw_quads(
-      @props,
-      :premultiplied,
-      prop => prop.quad(vec2(0, -1)),
-      (pixel, prop) => {
-        prop.color_at(pixel.uv, pixel_size, sky.light_at(pixel.position_2d()), sky)
-      },
-    )
+    @draw_tracks(edit pass, softness, sky)
+    @draw_props(edit pass, softness, sky)
   })
+}
+
+fn Scene.draw_tracks(self, edit pass: g.RenderPass, softness: F32, sky: Sky) {
+  for layer in Layer.all {
+    pass.draw_quads(@bends, :premultiplied, rails.quad, (pixel, bend) => {
+      var brush = Brush { softness, light: sky.light_at(pixel.position_2d()) }
+      rails.paint_layer(edit brush, pixel.position_2d(), bend, layer)
+      brush.color
+    })
+  }
+
+  pass.draw_quads(
+    @yards,
+    :premultiplied,
+    yard => Quad.square(yard, 0.5),
+    (pixel, yard) => {
+      var brush = Brush { softness, light: sky.light_at(pixel.position_2d()) }
+      rails.paint_yard(edit brush, pixel.position_2d() - yard)
+      brush.color
+    },
+  )
+}
+
+fn Scene.draw_props(self, edit pass: g.RenderPass, softness: F32, sky: Sky) {
+  pass.draw_quads(
+    @props,
+    :alpha,
+    prop => prop.quad(sky.shadow),
+    (pixel, prop) => {
+      shadow_color.with_alpha(
+        prop.color_at(pixel.uv, softness * 4, sky.light, sky).a * sky.shadow_depth
+      )
+    },
+  )
+  pass.draw_quads(
+    @props,
+    :premultiplied,
+    prop => prop.quad(vec2(0, -1)),
+    (pixel, prop) => {
+      prop.color_at(pixel.uv, softness, sky.light_at(pixel.position_2d()), sky)
+    },
+  )
 }
