@@ -3,10 +3,14 @@ import browser
 import gpu
 import graphics
 import shading { vec2 }
+import widgets/tooltips
 import ./days/week
 import ./draw/layout { Viewport }
 import ./draw/scene { Scene }
 import ./draw/sky { Sky }
+import ./rules/day { ticks_per_hour }
+import ./ui/clock
+import ./ui/timeline { Timeline }
 
 var has_gpu: Bool? = none
 var map_canvas: HTMLCanvasElement? = none
@@ -31,13 +35,20 @@ task draw {
   loop {
     _ = await Window.next_frame()
     graphics.resize_to_display(canvas)
-    scenery.draw(canvas, Viewport { size: vec2(F32(canvas.width), F32(canvas.height)) }, Sky(9))
+    scenery.draw(
+      canvas,
+      Viewport { size: vec2(F32(canvas.width), F32(canvas.height)) },
+      Sky(F32(clock.now.time) / F32(ticks_per_hour)),
+    )
   }
 }
 
 view Page() {
-  <main>
+  <main class="dark">
+    <header><h1>"The Branch Line to Yesterday"</h1></header>
     <canvas id="map" role="img" aria-label="The map" on.mount={@map_canvas = element}></canvas>
     if @has_gpu == false { <p>"This page needs WebGPU."</p> }
+    <Timeline/>
+    <tooltips.Tooltips/>
   </main>
 }

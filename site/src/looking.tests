@@ -20,6 +20,12 @@ pub fn redraw(tab: BrowserTab) {
   tab.set_gpu_drawing(false)
 }
 
+// Stops the clock at a time of day, and draws that moment.
+pub fn show_time(tab: BrowserTab, hour: Int, minute: Int = 0) {
+  tab.type("Time of day", "{hour * 60 + minute}")
+  redraw(tab)
+}
+
 // A point of the country, which is `east` and `south` of the center of a place.
 pub fn spot(column: Int, row: Int, east: F32 = 0, south: F32 = 0) -> Vec2 {
   vec2(F32(column) + F32(row % 2) / 2 + east, F32(row) * 0.866 + south)
