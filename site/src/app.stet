@@ -4,12 +4,10 @@ import gpu
 import graphics
 import shading { vec2 }
 import widgets/tooltips
-import ./days/week
 import ./draw/layout { Viewport }
 import ./draw/scene { Scene }
-import ./draw/sky { Sky }
-import ./rules/day { ticks_per_hour }
 import ./ui/clock
+import ./ui/game
 import ./ui/timeline { Timeline }
 
 var has_gpu: Bool? = none
@@ -31,14 +29,15 @@ task find_gpu {
 task draw {
   run while @has_gpu == true and @map_canvas is some(canvas)
 
-  scenery = Scene(week.puzzle_for(:monday).start)
+  scenery = Scene(game.plan)
   loop {
     _ = await Window.next_frame()
     graphics.resize_to_display(canvas)
     scenery.draw(
       canvas,
       Viewport { size: vec2(F32(canvas.width), F32(canvas.height)) },
-      Sky(F32(clock.now.time) / F32(ticks_per_hour)),
+      game.traffic,
+      F32(clock.now.time),
     )
   }
 }

@@ -12,7 +12,7 @@ test "the country is drawn where its map says" {
   expect hue(look(tab, spot(8, 5))) == :gray  // The middle of a track.
   expect hue(look(tab, spot(8, 2))) == :gray  // Cobnut's yard.
   expect hue(look(tab, spot(18, 1))) == :gray  // A mountain.
-  expect hue(look(tab, spot(11, 1, south: 0.2))) == :yellow  // An oak.
+  expect hue(look(tab, spot(0, 0, east: 0.45))) == :yellow  // An oak.
   expect hue(look(tab, spot(2, 4, south: -1))) == :red  // The roof of Ashby's station.
   expect hue(look(tab, spot(17, 4, east: 0.2, south: -0.5))) == :violet  // The tunnel's mouth.
   expect hue(look(tab, spot(17, 10, east: 0.2, south: -0.5))) == :violet  // Its exit.
@@ -35,4 +35,26 @@ test "the day plays in both directions, and can be scrubbed into the night" {
   wait(1s)
   expect tab.texts(css("#clock")) == ["01:00"]
   expect 30 < brightness(look(tab, spot(10, 9))) < noon - 50
+}
+
+test "an acorn and its older self are on opposite banks, and the piles tell what's been sent" {
+  set_time_limit(120s)
+  tab = open_page()
+
+  // Ashby's second acorn leaves at 03:30, and has gone five places east by 04:45. It enters the
+  // tunnel at 07:45 and leaves it at 03:45, so by then it has also gone four places west.
+  show_time(tab, 4, 45)
+  expect hue(look(tab, spot(6, 5, south: -0.22))) == :yellow
+  expect hue(look(tab, spot(5, 5, south: -0.22))) != :yellow
+  expect hue(look(tab, spot(13, 10, east: 0.08, south: -0.17))) == :yellow
+
+  // Elmstead's first is delivered before it's sent, so it's in Fernhill's pile already.
+  expect hue(look(tab, spot(13, 12, east: 0.75, south: -0.45))) == :red
+  expect hue(look(tab, spot(13, 12, east: 1.3, south: -0.45))) != :red
+
+  // Cobnut's have no track, and wither where they lie.
+  on_shelf = spot(8, 2, east: -1.2, south: -0.45)
+  expect hue(look(tab, on_shelf)) == :blue
+  show_time(tab, 15)
+  expect hue(look(tab, on_shelf)) == :gray
 }

@@ -6,7 +6,7 @@ import ../rules/puzzle { Order, Puzzle }
 pub fn new() -> Puzzle {
   map = Country("""
     T T T T T . . . . . . T T . . . ^ ^ ^ ^
-     T T . . . . . . . . . T . . . . . ^ ^ ^
+     T T . . . . . . . . . . . . . . . ^ ^ ^
     T . . . . . . . C . . . . E . . . . ^ ^
      . . . . . T . . . . . . . . . . . . . ^
     . . A . . . . . . . . . . . . . . 1 . .

@@ -3,7 +3,9 @@ import browser
 import gpu
 import graphics as g
 import shading { Quad, Rgb, Vec2, rgb, vec2 }
+import ../rules/day { ticks_per_hour }
 import ../rules/plan { Plan }
+import ./acorn { Acorn }
 import ./ground
 import ./layout { Viewport, center_of }
 import ./paint { Brush }
@@ -11,6 +13,7 @@ import ./props { Prop }
 import ./rails { Layer }
 import ./railway { Bend, Railway }
 import ./sky { Sky }
+import ./traffic { Traffic }
 
 const shadow_color: Rgb = rgb(0.004, 0.012, 0.03)
 
@@ -32,7 +35,14 @@ pub fn Scene.new(plan: Plan) -> Scene {
   }
 }
 
-pub fn Scene.draw(self, canvas: HTMLCanvasElement, viewport: Viewport, sky: Sky) {
+pub fn Scene.draw(
+  self,
+  canvas: HTMLCanvasElement,
+  viewport: Viewport,
+  traffic: Traffic,
+  time: F32,
+) {
+  sky = Sky(time / F32(ticks_per_hour))
   frame = g.Frame.new(canvas)
   softness = viewport.camera().size.y / F32(frame.height)
   frame.render_to_screen(shading.black, (edit pass) => {
@@ -42,6 +52,7 @@ pub fn Scene.draw(self, canvas: HTMLCanvasElement, viewport: Viewport, sky: Sky)
     )
     @draw_tracks(edit pass, softness, sky)
     @draw_props(edit pass, softness, sky)
+    draw_acorns(edit pass, traffic.acorns(time), softness, sky)
   })
 }
 
@@ -84,5 +95,17 @@ fn Scene.draw_props(self, edit pass: g.RenderPass, softness: F32, sky: Sky) {
     (pixel, prop) => {
       prop.color_at(pixel.uv, softness, sky.light_at(pixel.position_2d()), sky)
     },
+  )
+}
+
+// Acorns keep most of their color at night, so that the orders can still be told apart.
+fn draw_acorns(edit pass: g.RenderPass, acorns: [Acorn], softness: F32, sky: Sky) {
+  light = sky.light.mix(shading.white, 0.75)
+  far_to_near = gpu.Buffer.of(acorns.sorted_by(acorn => acorn.at.y))
+  pass.draw_quads(
+    far_to_near,
+    :premultiplied,
+    acorn => acorn.quad(),
+    (pixel, acorn) => acorn.color_at(pixel.position_2d(), softness, light),
   )
 }

@@ -4,8 +4,8 @@ import math { tau }
 import shading { Rgb, Vec2, cos, mix, noise, rgb, sin, smoothstep, vec2 }
 
 const moonlight: Rgb = rgb(0.1, 0.16, 0.4)
-const dawn_light: Rgb = rgb(0.8, 0.48, 0.62)
-const dusk_light: Rgb = rgb(1.05, 0.5, 0.36)
+const dawn_light: Rgb = rgb(0.92, 0.62, 0.9)
+const dusk_light: Rgb = rgb(1.25, 0.68, 0.46)
 const sunlight: Rgb = rgb(1.06, 1.02, 0.92)
 
 // `night` runs from 0.0 to 1.0. `shadow` is where the shadow of a thing that's 1.0 high ends.

@@ -17,6 +17,8 @@ pub fn Parcel.is_delivered_at(self, stop: Stop) -> Bool {
 // A ride has its stops in the order that the parcel lives them. Each step ages it by one tick.
 pub data Booking { parcel: Parcel, ride: List<Stop> } where ride.size > 0
 
+pub fn Booking.arrival(self) -> Tick { tick_of(@ride[@ride.size - 1]) }
+
 // An unbroken chain of steps, from where and when the parcel is sent to where it's going, on time.
 pub spec fn is_ride(network: Network, parcel: Parcel, ride: [Stop]) -> Bool {
   ride.size > 0
@@ -29,6 +31,9 @@ pub spec fn is_ride(network: Network, parcel: Parcel, ride: [Stop]) -> Bool {
 
 // Any number of parcels can wait at a station. Every other step has room for one.
 pub fn is_wait(from: Stop, to: Stop) -> Bool { place_of(from) == place_of(to) }
+
+// Only a step through a tunnel goes back in time.
+pub fn is_passage(from: Stop, to: Stop) -> Bool { tick_of(to) < tick_of(from) }
 
 pub spec fn takes_room(ride: [Stop], from: Stop, to: Stop) -> Bool {
   not is_wait(from, to) and any i in 1..ride.size { ride[i - 1] == from and ride[i] == to }

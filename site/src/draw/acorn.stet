@@ -1,0 +1,51 @@
+// The look of a parcel, which is an acorn on a little wagon.
+import shading { Quad, Rgb, Rgba, Vec2, abs, black, direction, sin, smoothstep, srgb, vec2, white }
+import ./paint { Brush, block, oval, stick }
+
+const outline: Rgb = srgb(0x2a1a14)
+const cup: Rgb = srgb(0x8f5d35)
+const wagon_wood: Rgb = srgb(0xd8c39a)
+
+pub const riding_size: F32 = 0.27
+pub const piled_size: F32 = 0.125
+
+// `at` is on the ground beneath it. `wagon` goes from 0.0 in a pile to 1.0 on the line. `booking`
+// is its position in the timetable, which a parcel's selves share.
+pub data Acorn {
+  at: Vec2,
+  color: Rgb,
+  booking: u32? = none,
+  size: F32 = piled_size,
+  wagon: F32 = 0,
+  heading: Vec2 = vec2(1, 0),
+  tilt: F32 = 0,
+}
+
+pub fn Acorn.center(self) -> Vec2 { @at - vec2(0, @size * 0.6) }
+
+pub fn Acorn.quad(self) -> Quad { Quad.square(@center(), @size * 1.8) }
+
+pub fn Acorn.color_at(self, point: Vec2, pixel_size: F32, light: Rgb) -> Rgba {
+  size = max(@size, 0.001)
+  var brush = Brush { softness: pixel_size / size, light }
+  on_wagon = ((point - @at) / size).rotate(vec2(@heading.x, -@heading.y))
+  deck = block(on_wagon, Vec2.zero(), vec2(0.85, 0.4))
+  brush.paint(block(on_wagon.abs(), vec2(0.5, 0), vec2(0.18, 0.55)), black, @wagon)
+  brush.paint(deck - 0.07, outline, @wagon)
+  brush.paint(deck, wagon_wood, @wagon)
+
+  paint_acorn(edit brush, ((point - @center()) / size).rotate(direction(@tilt)), @color)
+  brush.color
+}
+
+fn paint_acorn(edit brush: Brush, at: Vec2, color: Rgb) {
+  taper = smoothstep(0.1, 1, at.y) * 0.16
+  nut = oval(vec2(abs(at.x) + taper, at.y), vec2(0, 0.1), vec2(0.58, 0.82))
+  cap = max(oval(at, vec2(0, -0.28), vec2(0.68, 0.48)), at.y + 0.12 + at.x * at.x * 0.2)
+  stalk = stick(at, vec2(0, -0.7), vec2(0.14, -0.98), 0.07)
+
+  brush.paint(min(nut, min(cap, stalk)) - 0.1, outline)
+  brush.paint(nut, color * (1 - smoothstep(0, 0.6, at.x) * 0.4))
+  brush.paint(oval(at, vec2(-0.25, 0.2), vec2(0.09, 0.22)), white, 0.7)
+  brush.paint(min(cap, stalk), cup * (0.9 - at.x * 0.5 + sin(at.x * 15) * sin(at.y * 15) * 0.3))
+}
