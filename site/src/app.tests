@@ -10,7 +10,8 @@ test "the country is drawn where its map says" {
   expect hue(look(tab, spot(1, 7))) == :blue  // The river.
   expect hue(look(tab, spot(10, 9))) == :green  // A field.
   expect hue(look(tab, spot(8, 5))) == :gray  // The middle of a track.
-  expect hue(look(tab, spot(8, 2))) == :gray  // Cobnut's yard.
+  expect hue(look(tab, spot(8, 2, east: 0.25))) == :gray  // Cobnut's yard.
+  expect hue(look(tab, spot(8, 2))) == :blue  // The first dash of its wish.
   expect hue(look(tab, spot(18, 1))) == :gray  // A mountain.
   expect hue(look(tab, spot(0, 0, east: 0.45))) == :yellow  // An oak.
   expect hue(look(tab, spot(2, 4, south: -1))) == :red  // The roof of Ashby's station.
@@ -47,6 +48,11 @@ test "an acorn and its older self are on opposite banks, and the piles tell what
   expect hue(look(tab, spot(6, 5, south: -0.22))) == :yellow
   expect hue(look(tab, spot(5, 5, south: -0.22))) != :yellow
   expect hue(look(tab, spot(13, 10, east: 0.08, south: -0.17))) == :yellow
+
+  // The middle of the thread between those two is over the river.
+  expect [0, 1, 2, 3, 4, 5, 6, 7].any(
+    i => look(tab, spot(9, 6, east: 0.32, south: 0.02 * F32(i) - 0.21)).r > 150
+  )
 
   // Elmstead's first is delivered before it's sent, so it's in Fernhill's pile already.
   expect hue(look(tab, spot(13, 12, east: 0.75, south: -0.45))) == :red

@@ -13,6 +13,8 @@ import ./props { Prop }
 import ./rails { Layer }
 import ./railway { Bend, Railway }
 import ./sky { Sky }
+import ./strands
+import ./threads
 import ./traffic { Traffic }
 
 const shadow_color: Rgb = rgb(0.004, 0.012, 0.03)
@@ -43,6 +45,7 @@ pub fn Scene.draw(
   time: F32,
 ) {
   sky = Sky(time / F32(ticks_per_hour))
+  acorns = traffic.acorns(time)
   frame = g.Frame.new(canvas)
   softness = viewport.camera().size.y / F32(frame.height)
   frame.render_to_screen(shading.black, (edit pass) => {
@@ -52,7 +55,12 @@ pub fn Scene.draw(
     )
     @draw_tracks(edit pass, softness, sky)
     @draw_props(edit pass, softness, sky)
-    draw_acorns(edit pass, traffic.acorns(time), softness, sky)
+    strands.draw(
+      edit pass,
+      threads.wishes(traffic.strays, time) + threads.between_selves(acorns),
+      softness,
+    )
+    draw_acorns(edit pass, acorns, softness, sky)
   })
 }
 

@@ -1,0 +1,47 @@
+// The threads that join each parcel's selves, and the dashes that show where refused ones want to
+// go.
+import shading { Vec2, saturate, vec2, white }
+import ./acorn { Acorn }
+import ./layout { center_of }
+import ./strands { Strand }
+import ./traffic { Stray }
+
+// Threads between piles come by the dozen, so they're fainter than those that lead to a wagon.
+pub fn between_selves(acorns: [Acorn]) -> List<Strand> {
+  var threads = List<Strand>()
+  for i in 1..acorns.size {
+    (younger, older) = (acorns[i - 1], acorns[i])
+    if younger.booking is none or younger.booking != older.booking { continue }
+
+    opacity = 0.26 + (younger.wagon + older.wagon) * 0.2
+    threads.push(Strand {
+      from: younger.center(),
+      to: older.center(),
+      color: older.color.mix(white, 0.3)
+        .with_alpha(opacity * saturate(min(younger.size, older.size) * 8)),
+      width: 0.024,
+      bow: arch(younger.at, older.at),
+    })
+  }
+
+  threads
+}
+
+// A thread floats up like gossamer, and a little to the west so that upright ones curve too.
+fn arch(from: Vec2, to: Vec2) -> Vec2 { vec2(-0.06, -0.15) * (to - from).length() }
+
+// There's one for each order that has had a parcel refused.
+pub fn wishes(strays: [Stray], time: F32) -> List<Strand> {
+  Map.of(strays, stray => (stray.parcel.order, stray)).map((_, stray) => {
+    (from, to) = (center_of(stray.parcel.from), center_of(stray.parcel.to))
+    Strand {
+      from,
+      to,
+      color: stray.color.with_alpha(0.9),
+      width: 0.07,
+      bow: arch(from, to) * 0.6,
+      dash: 0.4,
+      phase: time,
+    }
+  })
+}
