@@ -36,6 +36,8 @@ test "the day plays in both directions, and can be scrubbed into the night" {
   wait(1s)
   expect tab.texts(css("#clock")) == ["01:00"]
   expect 30 < brightness(look(tab, spot(10, 9))) < noon - 50
+  expect hue(look(tab, spot(2, 4, east: 0.27, south: -0.7))) == :yellow       // A lit window.
+  expect look(tab, spot(2, 4, south: 0.6)).r > look(tab, spot(10, 9)).r + 40  // Its lamplight.
 }
 
 test "an acorn and its older self are on opposite banks, and the piles tell what's been sent" {

@@ -1,5 +1,5 @@
 // The look of the tracks, and of the round yards where they end.
-import shading { Quad, Rgb, Vec2, abs, fract, noise, sin, srgb }
+import shading { Quad, Rgb, Rgba, Vec2, abs, fract, noise, sin, srgb }
 import ./paint { Brush }
 import ./railway { Bend, line_offset }
 
@@ -15,7 +15,7 @@ pub type Layer = edge | bed | sleepers | rails
 
 pub fn quad(bend: Bend) -> Quad { Quad.stroke(bend.from, bend.to, 0.56) }
 
-pub fn paint_layer(edit brush: Brush, at: Vec2, bend: Bend, layer: Layer) {
+pub fn layer_color(take brush: Brush, at: Vec2, bend: Bend, layer: Layer) -> Rgba {
   t = bend.nearest(at)
   (offset, heading) = (at - bend.point(t), bend.velocity(t).normalize_or_zero())
   from_line = abs(abs(heading.cross(offset)) - line_offset)
@@ -32,15 +32,19 @@ pub fn paint_layer(edit brush: Brush, at: Vec2, bend: Bend, layer: Layer) {
     :sleepers => brush.paint(max(from_line - 0.11, from_sleeper - 0.03), sleeper)
     :rails => brush.paint(max(abs(from_line - 0.06) - 0.01, past_end), steel)
   }
+
+  brush.color
 }
 
-pub const yard_radius: F32 = 0.42
+const yard_radius: F32 = 0.42
 
-pub fn paint_yard(edit brush: Brush, from_center: Vec2) {
+pub fn yard_color(take brush: Brush, from_center: Vec2) -> Rgba {
   distance = from_center.length()
   brush.paint(distance - yard_radius, verge)
   brush.paint(
     distance - yard_radius + 0.045,
     cobbles * (0.8 + sin(distance * 60) * 0.1 + noise(from_center * 22) * 0.25),
   )
+
+  brush.color
 }

@@ -58,6 +58,13 @@ pub fn Railway.busy_points(self) -> List<Vec2> {
   @nodes.filter(node => node.is_yard or not node.joined.is_empty()).map(node => node.at)
 }
 
+// The two ends of the line that runs from one place to the next.
+pub fn Railway.line(self, from: Place, to: Place) -> (Vec2, Vec2) {
+  (start, end) = (@nodes[from].at, @nodes[to].at)
+  left = (end - start).normalize_or_zero().perpendicular() * -line_offset
+  (start + left, end + left)
+}
+
 fn Railway.midway(self, a: Place, b: Place) -> Vec2 { @nodes[a].at.mix(@nodes[b].at, 0.5) }
 
 fn Railway.curve(self, before: Place, place: Place, after: Place) -> Bend {

@@ -2,12 +2,13 @@
 import browser
 import gpu
 import graphics as g
-import shading { Quad, Rgb, Vec2, rgb, vec2 }
+import shading { Camera2d, Quad, Rgb, Vec2, rgb, vec2 }
 import ../rules/day { ticks_per_hour }
 import ../rules/plan { Plan }
 import ./acorn { Acorn }
 import ./ground
 import ./layout { Viewport, center_of }
+import ./lights
 import ./paint { Brush }
 import ./props { Prop }
 import ./rails { Layer }
@@ -37,6 +38,7 @@ pub fn Scene.new(plan: Plan) -> Scene {
   }
 }
 
+// `time` is in ticks.
 pub fn Scene.draw(
   self,
   canvas: HTMLCanvasElement,
@@ -44,76 +46,85 @@ pub fn Scene.draw(
   traffic: Traffic,
   time: F32,
 ) {
-  sky = Sky(time / F32(ticks_per_hour))
+  var frame = g.Frame.new(canvas)
+  (camera, sky) = (viewport.camera(), Sky(time / F32(ticks_per_hour)))
+  shot = Shot { camera, sky, pixel_size: camera.size.y / F32(frame.height) }
   acorns = traffic.acorns(time)
-  frame = g.Frame.new(canvas)
-  softness = viewport.camera().size.y / F32(frame.height)
+  lighting = lights.illuminate(edit frame, camera, sky, lights.lamps(traffic.network, acorns, sky))
+  overhead = threads.wishes(traffic.strays, time) + threads.between_selves(acorns)
+
   frame.render_to_screen(shading.black, (edit pass) => {
-    pass.camera = viewport.camera()
+    pass.camera = camera
     pass.fill(
-      pixel => ground.color_at(pixel.position_2d(), @land, sky) * sky.light_at(pixel.position_2d())
+      pixel => ground.color_at(pixel.position_2d(), @land, sky) * shot.brush(pixel, lighting).light
     )
-    @draw_tracks(edit pass, softness, sky)
-    @draw_props(edit pass, softness, sky)
-    strands.draw(
-      edit pass,
-      threads.wishes(traffic.strays, time) + threads.between_selves(acorns),
-      softness,
-    )
-    draw_acorns(edit pass, acorns, softness, sky)
+    @draw_tracks(edit pass, shot, lighting)
+    strands.draw(edit pass, threads.jammed_lines(traffic, time), shot.pixel_size)
+    @draw_props(edit pass, shot, lighting)
+    lights.draw_rings(edit pass, lights.rings(traffic.passages, time))
+    strands.draw(edit pass, overhead, shot.pixel_size)
+    draw_acorns(edit pass, acorns, shot)
   })
 }
 
-fn Scene.draw_tracks(self, edit pass: g.RenderPass, softness: F32, sky: Sky) {
+// What all the shaders of one frame need to know.
+data Shot { camera: Camera2d, sky: Sky, pixel_size: F32 }
+
+fn Shot.brush(self, pixel: g.Fragment, lighting: g.Texture) -> Brush {
+  uv = (pixel.position_2d() - @camera.top_left) / @camera.size
+  Brush { softness: @pixel_size, light: lighting.sample(uv).rgb() }
+}
+
+fn Scene.draw_tracks(self, edit pass: g.RenderPass, shot: Shot, lighting: g.Texture) {
   for layer in Layer.all {
-    pass.draw_quads(@bends, :premultiplied, rails.quad, (pixel, bend) => {
-      var brush = Brush { softness, light: sky.light_at(pixel.position_2d()) }
-      rails.paint_layer(edit brush, pixel.position_2d(), bend, layer)
-      brush.color
-    })
+    pass.draw_quads(
+      @bends,
+      :premultiplied,
+      rails.quad,
+      (pixel, bend) => rails.layer_color(
+        shot.brush(pixel, lighting),
+        pixel.position_2d(),
+        bend,
+        layer,
+      ),
+    )
   }
 
   pass.draw_quads(
     @yards,
     :premultiplied,
     yard => Quad.square(yard, 0.5),
-    (pixel, yard) => {
-      var brush = Brush { softness, light: sky.light_at(pixel.position_2d()) }
-      rails.paint_yard(edit brush, pixel.position_2d() - yard)
-      brush.color
-    },
+    (pixel, yard) => rails.yard_color(shot.brush(pixel, lighting), pixel.position_2d() - yard),
   )
 }
 
-fn Scene.draw_props(self, edit pass: g.RenderPass, softness: F32, sky: Sky) {
+// A shadow is the prop itself, blurred and laid along the ground.
+fn Scene.draw_props(self, edit pass: g.RenderPass, shot: Shot, lighting: g.Texture) {
+  (sky, blurry) = (shot.sky, Brush { softness: shot.pixel_size * 4 })
   pass.draw_quads(
     @props,
     :alpha,
     prop => prop.quad(sky.shadow),
-    (pixel, prop) => {
-      shadow_color.with_alpha(
-        prop.color_at(pixel.uv, softness * 4, sky.light, sky).a * sky.shadow_depth
-      )
-    },
+    (pixel, prop) => shadow_color.with_alpha(
+      prop.color_at(blurry, pixel.uv, sky).a * sky.shadow_depth
+    ),
   )
   pass.draw_quads(
     @props,
     :premultiplied,
     prop => prop.quad(vec2(0, -1)),
-    (pixel, prop) => {
-      prop.color_at(pixel.uv, softness, sky.light_at(pixel.position_2d()), sky)
-    },
+    (pixel, prop) => prop.color_at(shot.brush(pixel, lighting), pixel.uv, sky),
   )
 }
 
 // Acorns keep most of their color at night, so that the orders can still be told apart.
-fn draw_acorns(edit pass: g.RenderPass, acorns: [Acorn], softness: F32, sky: Sky) {
-  light = sky.light.mix(shading.white, 0.75)
+fn draw_acorns(edit pass: g.RenderPass, acorns: [Acorn], shot: Shot) {
+  brush = Brush { softness: shot.pixel_size, light: shot.sky.light.mix(shading.white, 0.75) }
   far_to_near = gpu.Buffer.of(acorns.sorted_by(acorn => acorn.at.y))
   pass.draw_quads(
     far_to_near,
     :premultiplied,
     acorn => acorn.quad(),
-    (pixel, acorn) => acorn.color_at(pixel.position_2d(), softness, light),
+    (pixel, acorn) => acorn.color_at(brush, pixel.position_2d()),
   )
 }

@@ -1,10 +1,10 @@
-// The threads that join each parcel's selves, and the dashes that show where refused ones want to
-// go.
+// The lines that are drawn over the map: threads between selves, wishes, and jams.
 import shading { Vec2, saturate, vec2, white }
 import ./acorn { Acorn }
+import ./colors
 import ./layout { center_of }
 import ./strands { Strand }
-import ./traffic { Stray }
+import ./traffic { Stray, Traffic }
 
 // Threads between piles come by the dozen, so they're fainter than those that lead to a wagon.
 pub fn between_selves(acorns: [Acorn]) -> List<Strand> {
@@ -30,7 +30,7 @@ pub fn between_selves(acorns: [Acorn]) -> List<Strand> {
 // A thread floats up like gossamer, and a little to the west so that upright ones curve too.
 fn arch(from: Vec2, to: Vec2) -> Vec2 { vec2(-0.06, -0.15) * (to - from).length() }
 
-// There's one for each order that has had a parcel refused.
+// Dashes show where an order wants to go, for as long as any of it is refused.
 pub fn wishes(strays: [Stray], time: F32) -> List<Strand> {
   Map.of(strays, stray => (stray.parcel.order, stray)).map((_, stray) => {
     (from, to) = (center_of(stray.parcel.from), center_of(stray.parcel.to))
@@ -43,5 +43,15 @@ pub fn wishes(strays: [Stray], time: F32) -> List<Strand> {
       dash: 0.4,
       phase: time,
     }
+  })
+}
+
+// A line turns red while it's booked solid.
+pub fn jammed_lines(traffic: Traffic, time: F32) -> List<Strand> {
+  traffic.jams.filter_map(jam => {
+    strength = saturate(min(time - F32(jam.start), F32(jam.end) - time))
+    if strength == 0 { return none }
+    (from, to) = traffic.railway.line(jam.from, jam.to)
+    Strand { from, to, color: colors.jam.with_alpha(strength * 0.6), width: 0.26 }
   })
 }

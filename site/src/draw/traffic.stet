@@ -2,6 +2,8 @@
 import math { pi }
 import shading { Rgb, Vec2, direction, mix, saturate, sin, smoothstep, srgb, vec2 }
 import ../rules/day { last_tick }
+import ../rules/jams { Jam }
+import ../rules/network { Network }
 import ../rules/plan { Plan }
 import ../rules/selves { Whereabouts, selves_at }
 import ../rules/stops { Stop, place_of, tick_of }
@@ -20,10 +22,16 @@ pub data Trip { booking: Booking, color: Rgb, on_shelf: Vec2, in_basket: Vec2 }
 // A refused parcel stays on its shelf all day.
 pub data Stray { parcel: Parcel, color: Rgb, on_shelf: Vec2 }
 
+// One parcel going once through the tunnel of this color.
+pub data Passage { entering: Stop, leaving: Stop, color: Rgb }
+
 pub type Traffic {
+  pub readonly network: Network,
   pub readonly railway: Railway,
   pub readonly trips: List<Trip>,
   pub readonly strays: List<Stray>,
+  pub readonly passages: List<Passage>,
+  pub readonly jams: List<Jam>,
 }
 
 pub fn Traffic.new(plan: Plan, timetable: Timetable) -> Traffic {
@@ -34,6 +42,7 @@ pub fn Traffic.new(plan: Plan, timetable: Timetable) -> Traffic {
   (shelves, baskets) = (piles.stack(leaving + staying, :outgoing), piles.stack(arriving, :incoming))
 
   Traffic {
+    network: timetable.network,
     railway: Railway(plan),
     trips: List.filled_by(bookings.size, i => Trip {
       booking: bookings[i],
@@ -46,7 +55,20 @@ pub fn Traffic.new(plan: Plan, timetable: Timetable) -> Traffic {
       color: colors.of_order(refused[i].order),
       on_shelf: shelves[bookings.size + i],
     }),
+    passages: bookings.flat_map(booking => passages_of(booking, timetable.network)),
+    jams: jams.find(bookings),
   }
+}
+
+fn passages_of(booking: Booking, network: Network) -> List<Passage> {
+  booking.steps().filter(((from, to)) => is_passage(from, to)).map(((entering, leaving)) => {
+    tunnel = network.tunnels.find_where(one => one.mouth == place_of(entering))
+    Passage {
+      entering,
+      leaving,
+      color: colors.of_tunnel(tunnel else panic("only tunnels go back")),
+    }
+  })
 }
 
 // `time` is in ticks. Each parcel's selves come together, from the youngest to the oldest.

@@ -19,6 +19,10 @@ pub data Booking { parcel: Parcel, ride: List<Stop> } where ride.size > 0
 
 pub fn Booking.arrival(self) -> Tick { tick_of(@ride[@ride.size - 1]) }
 
+pub fn Booking.steps(self) -> List<(Stop, Stop)> {
+  List.filled_by(@ride.size - 1, i => (@ride[i], @ride[i + 1]))
+}
+
 // An unbroken chain of steps, from where and when the parcel is sent to where it's going, on time.
 pub spec fn is_ride(network: Network, parcel: Parcel, ride: [Stop]) -> Bool {
   ride.size > 0
