@@ -12,7 +12,7 @@ body { margin: 0; }
 
 main {
   display: grid;
-  grid-template: "header header" auto "map panel" minmax(0, 1fr) "timeline timeline" auto / minmax(0, 1fr) auto;
+  grid-template: "header header" auto "map panel" minmax(0, 1fr) "timeline timeline" auto / minmax(0, 1fr) 320px;
   height: 100dvh;
   background: var(--ink);
 }
@@ -20,4 +20,3 @@ main {
 main > header { grid-area: header; display: flex; align-items: center; gap: 0.3rem 1.5rem; padding: 0.4rem 1rem; }
 h1, h2 { margin: 0; font-family: var(--font-heading); font-weight: 400; color: var(--cream); }
 h1 { font-size: 1.45rem; font-style: italic; white-space: nowrap; }
-#map { grid-area: map; width: 100%; height: 100%; }

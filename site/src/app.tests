@@ -66,3 +66,24 @@ test "an acorn and its older self are on opposite banks, and the piles tell what
   show_time(tab, 15)
   expect hue(look(tab, on_shelf)) == :gray
 }
+
+test "the panel lists the orders, and books them again when a tunnel is wound" {
+  tab = open_page()
+  expect tab.texts(css("li strong"))
+    == ["Ashby → Birchley", "Elmstead → Fernhill", "Cobnut → Dimmock"]
+  expect tab.texts(css(".terms")) == [
+    "Sent 03:00–18:30, due 5 h later",
+    "Sent 05:00–22:00, due 1 h before sending",
+    "Sent 08:00–21:00, due 2 h before sending",
+  ]
+  expect tab.texts(css(".tally")) == ["32/32", "18/18", "0/14"]
+  expect tab.texts(css("#on-time")) == ["50 of 64 on time"]
+
+  // Elmstead's ride takes 2 h 30 min, so a tunnel of 2 hours gets it there 30 minutes after
+  // sending.
+  tab.type("Bygone Tunnel", "2")
+  expect tab.texts(css("#hours-left")) == ["8 h to spare"]
+  expect tab.texts(css(".trouble"))[1..]
+    == ["1 h 30 min late, even on clear lines.", "There's no way there within the day."]
+  expect tab.texts(css(".sign"))[5..] == ["Fernhill", "In, −2 h", "Out"]
+}

@@ -23,7 +23,7 @@ pub fn lamps(network: Network, acorns: [Acorn], sky: Sky) -> List<Glow> {
 
   for i, tunnel in network.tunnels {
     if tunnel.hours == 0 { continue }
-    color = colors.of_tunnel(i) * (0.5 + sky.night * 1.6)
+    color = colors.of_tunnel(i).map(part => part * part) * (0.7 + sky.night * 2)
     glows += [tunnel.mouth, tunnel.exit].map(place => Glow {
       at: center_of(place),
       radius: 2.4,

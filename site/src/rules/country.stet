@@ -69,6 +69,10 @@ pub fn Country.name_of(self, place: Place) -> Text {
   @villages.first_where(village => village.place == place)?.name else panic("no village is there")
 }
 
+pub fn Country.route_name(self, from: Place, to: Place) -> Text {
+  "{@name_of(from)} → {@name_of(to)}"
+}
+
 // Finds a place by its mark, such as "A", or by its column and row, such as "7,5".
 pub fn Country.find(self, word: Str) -> Place {
   (first, some(second)) = word.cut(',') else return @marks.find(word[0]) else panic("no such mark")

@@ -39,8 +39,8 @@ pub fn Order.parcels(self, index: Size) -> List<Parcel> {
 pub fn Order.last(self) -> Tick { @first + (@count - 1) * @gap }
 
 pub fn Order.deadline_text(self) -> Text {
-  if @allowance == 0 { return "as it's sent" }
-  "{span_text(@allowance.abs())} {if @allowance < 0 { "before" } else { "after" }} it's sent"
+  if @allowance == 0 { return "at once" }
+  "{span_text(@allowance.abs())} {if @allowance < 0 { "before sending" } else { "later" }}"
 }
 
 // `start` is what's built already, and `answer` is one way to have every parcel on time.

@@ -1,0 +1,15 @@
+.map { grid-area: map; position: relative; overflow: clip; user-select: none; container-type: size; }
+canvas { position: absolute; width: 100%; height: 100%; touch-action: none; cursor: crosshair; }
+.no-gpu { position: absolute; inset: 45% 0; text-align: center; }
+
+.sign {
+  position: absolute;
+  translate: -50% -50%;
+  padding: 0 0.5em;
+  border-radius: 0.3em;
+  font: clamp(8px, min(1.3cqw, 2.2cqh), 16px)/1.4 var(--font-heading);
+  letter-spacing: 0.03em;
+  white-space: nowrap;
+  background: rgb(18 26 36 / 0.8);
+  pointer-events: none;
+}

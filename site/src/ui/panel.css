@@ -1,0 +1,17 @@
+aside { grid-area: panel; display: flex; flex-direction: column; gap: 0.9rem; padding: 0.3rem 1rem; overflow-y: auto; }
+h2 { font-size: 1.5rem; }
+hgroup p { margin: 0.2rem 0 0; font-size: 0.93em; line-height: 1.4; }
+
+h3 { display: flex; justify-content: space-between; margin: 0 0 0.35rem; font-size: 0.85em; color: var(--cream); }
+h3 span { font-weight: 400; color: var(--muted-foreground); }
+
+.dial { display: grid; grid-template-columns: 4.6em 1fr 3em; align-items: center; gap: 0.5em; --primary: currentColor; }
+.dial input { min-width: 0; color: inherit; accent-color: currentColor; }
+.dial output { text-align: right; white-space: nowrap; font-variant-numeric: tabular-nums; }
+
+ul { display: grid; gap: 0.35rem; margin: 0; padding: 0; list-style: none; }
+li { display: grid; grid-template-columns: 1fr auto; margin: 0; padding: 0.3rem 0.6rem; border-radius: 0.4rem; background: rgb(255 255 255 / 0.05); }
+li p { grid-column: 1 / -1; margin: 0; font-size: 0.86em; color: var(--muted-foreground); }
+li b { color: var(--cream); }
+li .trouble { font-style: italic; color: #ffab9a; }
+.tally { display: flex; align-items: center; gap: 0.2em; font-variant-numeric: tabular-nums; }

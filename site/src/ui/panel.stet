@@ -1,0 +1,75 @@
+// The panel beside the map, with the day's story, its tunnels and its orders.
+import icons { Icon }
+import ../draw/colors
+import ../rules/day { clock_text, span_text }
+import ../rules/puzzle { Order }
+import ../rules/verdict { Trouble, Verdict }
+import ./game
+
+pub view Panel() {
+  <aside>
+    <hgroup>
+      <h2>{game.puzzle.title}</h2>
+      <p>{game.puzzle.story}</p>
+    </hgroup>
+    <section>
+      <h3>"Tunnels" <span id="hours-left">"{game.plan.hours_left()} h to spare"</span></h3>
+      for i, bore in game.plan.country.bores key i {
+        <TunnelDial index={i} name={bore.name} hours={game.plan.hours[i]}/>
+      }
+    </section>
+    <section>
+      <h3>
+        "Orders"
+        <span id="on-time">
+          "{game.timetable.bookings.size} of {game.puzzle.parcels().size} on time"
+        </span>
+      </h3>
+      <ul>
+        for i, order in game.puzzle.orders key i {
+          <OrderCard index={i} order={order} outcome={game.verdicts[i]}/>
+        }
+      </ul>
+    </section>
+  </aside>
+}
+
+view TunnelDial(index: Size, name: Str, hours: Int) {
+  <label class="dial" style.color={colors.tunnels[index]}>
+    <span>{name}</span>
+    <input
+      type="range"
+      aria-label="{name} Tunnel"
+      min="0"
+      max={game.plan.budget.hours}
+      value={hours}
+      on.input={game.set_hours(index, value)}
+    />
+    <output>
+      if hours == 0 { "shut" } else { "−{hours} h" }
+    </output>
+  </label>
+}
+
+view OrderCard(index: Size, order: Order, outcome: Verdict) {
+  <li style.color={colors.orders[index]}>
+    <strong>{game.plan.country.route_name(order.from, order.to)}</strong>
+    <span class="tally">
+      if outcome.trouble is none { <Icon name={icons.check}/> }
+      "{outcome.booked}/{order.count}"
+    </span>
+    <p class="terms">
+      "Sent {clock_text(order.first)}–{clock_text(order.last())}, due "
+      <b>{order.deadline_text()}</b>
+    </p>
+    if outcome.trouble is some(trouble) { <p class="trouble">{explain(trouble)}</p> }
+  </li>
+}
+
+fn explain(trouble: Trouble) -> Text {
+  match trouble {
+    :no_way => "There's no way there within the day."
+    :too_slow(ticks) => "{span_text(ticks)} late, even on clear lines."
+    :no_room => "The way is fully booked when it's needed."
+  }
+}
