@@ -1,5 +1,6 @@
 // The page. rules/ books the day, draw/ pictures it, ui/ has the state and views, and days/ has the
 // puzzles.
+import widgets/toasts
 import widgets/tooltips
 import ./ui/map { MapView }
 import ./ui/panel { Panel }
@@ -11,6 +12,7 @@ view Page() {
     <MapView/>
     <Timeline/>
     <Panel/>
+    <toasts.ToastList/>
     <tooltips.Tooltips/>
   </main>
 }

@@ -1,19 +1,20 @@
 import test_tabs { css, wait }
-import ./looking { brightness, hue, look, open_page, redraw, show_time, spot }
+import ./looking { brightness, drag, hue, look, open_page, point, redraw, show_time, spot }
 
 with test_tabs
 
 test "the country is drawn where its map says" {
   set_time_limit(120s)
   tab = open_page()
-  redraw(tab)
+  tab.click("Pause")
+  show_time(tab, 9, 3)
   expect hue(look(tab, spot(1, 7))) == :blue  // The river.
   expect hue(look(tab, spot(10, 9))) == :green  // A field.
   expect hue(look(tab, spot(8, 5))) == :gray  // The middle of a track.
   expect hue(look(tab, spot(8, 2, east: 0.25))) == :gray  // Cobnut's yard.
-  expect hue(look(tab, spot(8, 2))) == :blue  // The first dash of its wish.
+  expect hue(look(tab, spot(8, 2, east: -0.05, south: 0.26))) == :blue  // A dash of its wish.
   expect hue(look(tab, spot(18, 1))) == :gray  // A mountain.
-  expect hue(look(tab, spot(0, 0, east: 0.45))) == :yellow  // An oak.
+  expect hue(look(tab, spot(5, 11, east: 0.2, south: -0.1))) == :red  // The crown of an oak.
   expect hue(look(tab, spot(2, 4, south: -1))) == :red  // The roof of Ashby's station.
   expect hue(look(tab, spot(17, 4, east: 0.2, south: -0.5))) == :violet  // The tunnel's mouth.
   expect hue(look(tab, spot(17, 10, east: 0.2, south: -0.5))) == :violet  // Its exit.
@@ -86,4 +87,44 @@ test "the panel lists the orders, and books them again when a tunnel is wound" {
   expect tab.texts(css(".trouble"))[1..]
     == ["1 h 30 min late, even on clear lines.", "There's no way there within the day."]
   expect tab.texts(css(".sign"))[5..] == ["Fernhill", "In, −2 h", "Out"]
+}
+
+test "Monday is solved by two drags and the tunnel's dial" {
+  set_time_limit(120s)
+  tab = open_page()
+  drag(tab, [spot(8, 2), spot(13, 2)])
+  drag(tab, [spot(8, 12), spot(10, 10), spot(13, 10)])
+  expect tab.texts(css("#rail-left")) == ["16 of 72 to spare"]
+  tab.type("Bygone Tunnel", "8")
+  expect tab.texts(css("#on-time")) == ["64 of 64 on time"]
+  show_time(tab, 7)
+  expect hue(look(tab, spot(10, 2))) == :gray
+
+  tab.click("Lift")
+  drag(tab, [spot(9, 2, east: 0.4), spot(10, 2, east: 0.6)])
+  expect tab.texts(css("#on-time")) == ["50 of 64 on time"]
+  redraw(tab)
+  expect hue(look(tab, spot(10, 2, south: 0.15))) == :green
+  tab.click("Undo")
+  expect tab.texts(css("#on-time")) == ["64 of 64 on time"]
+  tab.click("Start over")
+  expect tab.texts(css("#rail-left")) == ["27 of 72 to spare"]
+}
+
+test "a pinch zooms the map about the fingers, and lays no track" {
+  set_time_limit(120s)
+  tab = open_page()
+  (map, cobnut) = (css("#map"), css(".sign", text: "Cobnut"))
+  before = tab.bounding_box(cobnut)
+  tab.finger_down(map, 350.0, 200.0)
+  tab.finger_down(map, 450.0, 200.0, finger: 2)
+  tab.finger_move(map, 250.0, 200.0)
+  tab.finger_up()
+  tab.finger_up(finger: 2)
+
+  // The second finger stayed still, so everything is now twice as far from it.
+  after = tab.bounding_box(cobnut)
+  expect (after.x + after.width / 2.0 - 450.0 - (before.x + before.width / 2.0 - 450.0) * 2.0).abs()
+    < 2.0
+  expect tab.texts(css("#rail-left")) == ["27 of 72 to spare"]
 }

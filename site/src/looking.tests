@@ -41,6 +41,18 @@ pub fn look(tab: BrowserTab, at: Vec2) -> TestColor {
   tab.color_at(css("#map"), pixel.x, pixel.y)
 }
 
+pub fn point(tab: BrowserTab, at: Vec2) {
+  pixel = pixel_at(tab, at)
+  tab.point_at(css("#map"), pixel.x, pixel.y)
+}
+
+pub fn drag(tab: BrowserTab, points: [Vec2]) {
+  point(tab, points[0])
+  tab.pointer_down()
+  for at in points[1..] { point(tab, at) }
+  tab.pointer_up()
+}
+
 pub fn brightness(color: TestColor) -> Int { (Int(color.r) + color.g + color.b) / 3 }
 
 pub type Hue = gray | red | yellow | green | blue | violet

@@ -25,9 +25,9 @@ pub fn Acorn.center(self) -> Vec2 { @at - vec2(0, @size * 0.6) }
 
 pub fn Acorn.quad(self) -> Quad { Quad.square(@center(), @size * 1.8) }
 
-pub fn Acorn.color_at(self, take brush: Brush, point: Vec2) -> Rgba {
+pub fn Acorn.color_at(self, fresh: Brush, point: Vec2) -> Rgba {
   size = max(@size, 0.001)
-  brush.softness /= size
+  var brush = fresh.scaled(size)
   on_wagon = ((point - @at) / size).rotate(vec2(@heading.x, -@heading.y))
   deck = block(on_wagon, Vec2.zero(), vec2(0.85, 0.4))
   brush.paint(block(on_wagon.abs(), vec2(0.5, 0), vec2(0.18, 0.55)), black, @wagon)

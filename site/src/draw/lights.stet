@@ -1,7 +1,9 @@
-// Lamps, and the rings of light that a portal gives off when a parcel passes through it.
+// Lamps that light the ground, and rings of light that are drawn over it.
 import gpu
 import graphics as g
-import shading { Camera2d, Quad, Rgb, Rgba, Vec2, abs, rgb, smoothstep, vec2 }
+import shading { Camera2d, Quad, Rgb, Rgba, Vec2, abs, gray, rgb, smoothstep, vec2 }
+import ../rules/country { Country }
+import ../rules/grid { Place }
 import ../rules/network { Network }
 import ../rules/stops { place_of, tick_of }
 import ./acorn { Acorn }
@@ -71,6 +73,19 @@ pub fn rings(passages: [Passage], time: F32) -> List<Glow> {
         radius: 0.1 + spread * 1.3,
         color: passage.color * (1 - spread),
       })
+    }
+  }
+
+  glows
+}
+
+// A ring on the place under the pointer, and a surveyor's peg in each open place around it.
+pub fn pegs(country: Country, under: Place) -> List<Glow> {
+  var glows: List<Glow> = [Glow { at: center_of(under), radius: 0.36, color: gray(0.7) }]
+  for place in 0..grid.place_count {
+    steps = grid.distance(place, under)
+    if steps <= 3 and country.is_open(place) {
+      glows.push(Glow { at: center_of(place), radius: 0.02, color: gray(0.8 - F32(steps) * 0.2) })
     }
   }
 

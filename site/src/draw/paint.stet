@@ -5,6 +5,9 @@ import shading { Rgb, Rgba, Vec2, saturate, smoothstep, transparent, white }
 // `softness` is the width of a pixel, and `color` is premultiplied.
 pub data Brush { softness: F32, light: Rgb = white, color: Rgba = transparent }
 
+// A brush for a picture whose own units are `size` long.
+pub fn Brush.scaled(self, size: F32) -> Brush { Brush { ..self, softness: @softness / size } }
+
 pub fn Brush.paint(edit self, shape: F32, color: Rgb, opacity: F32 = 1) {
   @shine(shape, color * @light, opacity)
 }

@@ -97,9 +97,9 @@ pub fn Prop.quad(self, up: Vec2) -> Quad {
   Quad { center: @at + up * (@size * 0.8), across: vec2(@size, 0), down: up * -@size }
 }
 
-pub fn Prop.color_at(self, take brush: Brush, uv: Vec2, sky: Sky) -> Rgba {
+pub fn Prop.color_at(self, fresh: Brush, uv: Vec2, sky: Sky) -> Rgba {
   at = vec2(uv.x * 2 - 1, 1.8 - uv.y * 2)
-  brush.softness /= @size
+  var brush = fresh.scaled(@size)
   match @kind {
     :oak => nature.oak(edit brush, at, @seed, sky)
     :fir => nature.fir(edit brush, at, @seed, sky)

@@ -15,7 +15,7 @@ pub type Layer = edge | bed | sleepers | rails
 
 pub fn quad(bend: Bend) -> Quad { Quad.stroke(bend.from, bend.to, 0.56) }
 
-pub fn layer_color(take brush: Brush, at: Vec2, bend: Bend, layer: Layer) -> Rgba {
+pub fn layer_color(fresh: Brush, at: Vec2, bend: Bend, layer: Layer) -> Rgba {
   t = bend.nearest(at)
   (offset, heading) = (at - bend.point(t), bend.velocity(t).normalize_or_zero())
   from_line = abs(abs(heading.cross(offset)) - line_offset)
@@ -23,6 +23,7 @@ pub fn layer_color(take brush: Brush, at: Vec2, bend: Bend, layer: Layer) -> Rgb
   sleeper_count: F32 = if (bend.to - bend.from).length() < 0.6 { 3 } else { 6 }
   from_sleeper = abs(fract(t * sleeper_count) - 0.5) / 6
 
+  var brush = fresh
   match layer {
     :edge => brush.paint(offset.length() - 0.33, if bend.is_bridge { planks * 2.2 } else { verge })
     :bed => brush.paint(
@@ -38,7 +39,8 @@ pub fn layer_color(take brush: Brush, at: Vec2, bend: Bend, layer: Layer) -> Rgb
 
 const yard_radius: F32 = 0.42
 
-pub fn yard_color(take brush: Brush, from_center: Vec2) -> Rgba {
+pub fn yard_color(fresh: Brush, from_center: Vec2) -> Rgba {
+  var brush = fresh
   distance = from_center.length()
   brush.paint(distance - yard_radius, verge)
   brush.paint(

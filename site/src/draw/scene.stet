@@ -8,7 +8,7 @@ import ../rules/plan { Plan }
 import ./acorn { Acorn }
 import ./ground
 import ./layout { Viewport, center_of }
-import ./lights
+import ./lights { Glow }
 import ./paint { Brush }
 import ./props { Prop }
 import ./rails { Layer }
@@ -38,13 +38,14 @@ pub fn Scene.new(plan: Plan) -> Scene {
   }
 }
 
-// `time` is in ticks.
+// `time` is in ticks. `markers` are rings that show what the pointer is over.
 pub fn Scene.draw(
   self,
   canvas: HTMLCanvasElement,
   viewport: Viewport,
   traffic: Traffic,
   time: F32,
+  markers: [Glow],
 ) {
   var frame = g.Frame.new(canvas)
   (camera, sky) = (viewport.camera(), Sky(time / F32(ticks_per_hour)))
@@ -61,7 +62,7 @@ pub fn Scene.draw(
     @draw_tracks(edit pass, shot, lighting)
     strands.draw(edit pass, threads.jammed_lines(traffic, time), shot.pixel_size)
     @draw_props(edit pass, shot, lighting)
-    lights.draw_rings(edit pass, lights.rings(traffic.passages, time))
+    lights.draw_rings(edit pass, lights.rings(traffic.passages, time) + markers)
     strands.draw(edit pass, overhead, shot.pixel_size)
     draw_acorns(edit pass, acorns, shot)
   })

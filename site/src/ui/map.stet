@@ -3,14 +3,23 @@ import browser
 import graphics
 import shading { Vec2, vec2 }
 import ../draw/colors
-import ../draw/layout { Viewport, center_of }
+import ../draw/layout { center_of }
+import ../draw/lights { Glow }
 import ../draw/scene { Scene }
 import ./clock
 import ./device
 import ./game
+import ./pointer
+import ./stroke
 
 var screen: HTMLCanvasElement? = none
-var viewport = Viewport {}
+
+live markers = pegs_under(pointer.hover) else []
+
+fn pegs_under(at: Vec2?) -> List<Glow>? {
+  country = game.plan.country
+  lights.pegs(country, try stroke.place_near(country, try at, 0.9))
+}
 
 task draw {
   run while device.has_gpu == true and @screen is some(canvas)
@@ -20,8 +29,8 @@ task draw {
   loop {
     _ = await Window.next_frame()
     graphics.resize_to_display(canvas)
-    @viewport.size = vec2(F32(max(canvas.client_width, 1)), F32(max(canvas.client_height, 1)))
-    scenery.draw(canvas, @viewport, game.traffic, F32(clock.now.time))
+    pointer.resize(canvas.client_width, canvas.client_height)
+    scenery.draw(canvas, pointer.viewport, game.traffic, F32(clock.now.time), @markers)
   }
 }
 
@@ -32,6 +41,13 @@ pub view MapView() {
       role="img"
       aria-label="A map of the railway, with acorns riding on it"
       on.mount={@screen = element}
+      on.pointerdown={pointer.press(event)}
+      on.pointermove={pointer.move(event)}
+      on.pointerup={pointer.release(event)}
+      on.pointercancel={pointer.cancel(event)}
+      on.pointerleave={pointer.leave()}
+      on.wheel.prevent={pointer.turn_wheel(event)}
+      on.contextmenu={event.prevent_default()}
     ></canvas>
     if device.has_gpu == true { <Signs/> }
     if device.has_gpu == false { <p class="no-gpu">"This page needs WebGPU."</p> }
@@ -52,7 +68,7 @@ view Signs() {
 }
 
 view Sign(at: Vec2, color: Literal, children: view()) {
-  live pixel = @viewport.pixel_of(at)
+  live pixel = pointer.viewport.pixel_of(at)
 
   <span class="sign" style.left="{@pixel.x}px" style.top="{@pixel.y}px" style.color={color}>
     children()

@@ -5,9 +5,10 @@ hgroup p { margin: 0.2rem 0 0; font-size: 0.93em; line-height: 1.4; }
 h3 { display: flex; justify-content: space-between; margin: 0 0 0.35rem; font-size: 0.85em; color: var(--cream); }
 h3 span { font-weight: 400; color: var(--muted-foreground); }
 
-.dial { display: grid; grid-template-columns: 4.6em 1fr 3em; align-items: center; gap: 0.5em; --primary: currentColor; }
-.dial input { min-width: 0; color: inherit; accent-color: currentColor; }
-.dial output { text-align: right; white-space: nowrap; font-variant-numeric: tabular-nums; }
+.dial { display: flex; align-items: center; gap: 0.5em; }
+.dial span { width: 4.4em; }
+.dial input { flex: 1; min-width: 0; }
+.dial output { width: 3em; text-align: right; white-space: nowrap; font-variant-numeric: tabular-nums; }
 
 ul { display: grid; gap: 0.35rem; margin: 0; padding: 0; list-style: none; }
 li { display: grid; grid-template-columns: 1fr auto; margin: 0; padding: 0.3rem 0.6rem; border-radius: 0.4rem; background: rgb(255 255 255 / 0.05); }

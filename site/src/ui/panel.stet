@@ -5,6 +5,7 @@ import ../rules/day { clock_text, span_text }
 import ../rules/puzzle { Order }
 import ../rules/verdict { Trouble, Verdict }
 import ./game
+import ./tools { Tools }
 
 pub view Panel() {
   <aside>
@@ -12,6 +13,13 @@ pub view Panel() {
       <h2>{game.puzzle.title}</h2>
       <p>{game.puzzle.story}</p>
     </hgroup>
+    <section>
+      <h3>
+        "Track"
+        <span id="rail-left">"{game.plan.rail_left()} of {game.plan.budget.rail} to spare"</span>
+      </h3>
+      <Tools/>
+    </section>
     <section>
       <h3>"Tunnels" <span id="hours-left">"{game.plan.hours_left()} h to spare"</span></h3>
       for i, bore in game.plan.country.bores key i {
@@ -40,6 +48,7 @@ view TunnelDial(index: Size, name: Str, hours: Int) {
     <input
       type="range"
       aria-label="{name} Tunnel"
+      style.accent-color={colors.tunnels[index]}
       min="0"
       max={game.plan.budget.hours}
       value={hours}

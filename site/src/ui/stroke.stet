@@ -1,0 +1,88 @@
+// One drag of the pointer, which lays or lifts track.
+import shading { Vec2, vec2 }
+import ../draw/layout { center_of }
+import ../rules/country { Country }
+import ../rules/grid { Place, place_count }
+import ../rules/network { Track, tracks_through }
+import ../rules/plan { Plan }
+
+pub type Tool = lay | lift
+
+// Track goes around a small obstacle by itself, but not around a lake.
+const longest_detour = 2
+
+// `before` is the plan as the stroke found it, and `after` is what the stroke has made of it so
+// far.
+pub type Stroke {
+  tool: Tool,
+  pointer: Vec2,
+  places: List<Place> = [],
+  pub readonly before: Plan,
+  pub readonly after: Plan,
+  pub readonly is_out_of_rail: Bool = false,
+}
+
+pub fn Stroke.new(tool: Tool, plan: Plan, pointer: Vec2) -> Stroke {
+  var stroke = Stroke { tool, pointer, before: plan, after: plan }
+  if place_near(plan.country, pointer, 0.9) is some(place) { stroke.places.push(place) }
+  stroke
+}
+
+// A place has to be passed closely to be taken in, or a straight drag would zigzag. The place where
+// the stroke ends needn't be.
+pub fn Stroke.move_to(edit self, pointer: Vec2, is_end: Bool = false) {
+  if @tool == :lift {
+    @lift_toward(pointer)
+  } else if place_near(@before.country, pointer, if is_end { 0.6 } else { 0.42 }) is some(place) {
+    @lay_toward(place)
+  }
+
+  @pointer = pointer
+}
+
+// Going back a step takes up the last piece.
+fn Stroke.lay_toward(edit self, place: Place) {
+  if @places.last() == place { return }
+  if @places.get(@places.size - 2) == place {
+    _ = @places.pop()
+  } else if @places.last() is some(last) and short_way(@before.country, last, place) is some(way) {
+    @places.extend(way[1..])
+  } else {
+    @places.push(place)
+  }
+
+  (@after, @is_out_of_rail) = (@before, false)
+  for track in tracks_through(@places) {
+    if @after.lay(track) == :out_of_rail { @is_out_of_rail = true }
+  }
+}
+
+fn short_way(country: Country, from: Place, to: Place) -> List<Place>? {
+  way = try country.way(from, to)
+  if way.size - 1 <= grid.distance(from, to) + longest_detour { way } else { none }
+}
+
+fn Stroke.lift_toward(edit self, pointer: Vec2) {
+  samples = ((pointer - @pointer).length() * 4).to_int_clamped(1, 200)
+  for i in 0..=samples {
+    at = @pointer.mix(pointer, F32(i) / F32(samples))
+    nearest = @before.tracks.min_by(track => distance_to(track, at)) else return
+    if distance_to(nearest, at) < 0.65 { @after.lift(nearest) }
+  }
+}
+
+fn distance_to(track: Track, at: Vec2) -> F32 {
+  (center_of(track.low).mix(center_of(track.high), 0.5) - at).length()
+}
+
+// The open place that the pointer means. A station or a portal stands for the yard in front of it.
+pub fn place_near(country: Country, at: Vec2, reach: F32) -> Place? {
+  site = country.sites().first_where(site => (center_of(site) - vec2(0, 0.6) - at).length() < 0.65)
+  if site is not none { return site }
+
+  places: List<Place> = List.filled_by(place_count, place => Place(place))
+  nearest = try places
+    .filter(place => country.is_open(place))
+    .min_by(place => (center_of(place) - at).length())
+  if (center_of(nearest) - at).length() < reach { nearest } else { none }
+}

@@ -1,0 +1,41 @@
+// The buttons for building.
+import icons { Icon }
+import ./game
+import ./pointer
+
+pub view Tools() {
+  <div class="row">
+    <div class="segmented">
+      <button aria-pressed={pointer.tool == :lay} on.click={pointer.choose(:lay)}>
+        <Icon name={icons.pencil}/>
+        "Lay"
+      </button>
+      <button
+        aria-pressed={pointer.tool == :lift}
+        data-tip="Or drag with Shift or the right button"
+        on.click={pointer.choose(:lift)}
+      >
+        <Icon name={icons.eraser}/>
+        "Lift"
+      </button>
+    </div>
+    <div class="end">
+      <IconButton label="Undo" disabled={not game.history.can_undo()} on.click={game.go_back()}>
+        <Icon name={icons.undo_2}/>
+      </IconButton>
+      <IconButton label="Redo" disabled={not game.history.can_redo()} on.click={game.go_forward()}>
+        <Icon name={icons.redo_2}/>
+      </IconButton>
+      <IconButton label="Start over" on.click={game.start_over()}>
+        <Icon name={icons.trash_2}/>
+      </IconButton>
+      <IconButton label="Show an answer" on.click={game.show_answer()}>
+        <Icon name={icons.lightbulb}/>
+      </IconButton>
+    </div>
+  </div>
+}
+
+pub view IconButton(label: Str, children: view(), ...button) {
+  <button class="ghost icon" aria-label={label} data-tip={label} ...>children()</button>
+}
