@@ -12,7 +12,7 @@ body { margin: 0; }
 
 main {
   display: grid;
-  grid-template: "header header" auto "map panel" minmax(0, 1fr) "timeline timeline" auto / minmax(0, 1fr) 320px;
+  grid-template: "header header" auto "map panel" minmax(0, 1fr) "timeline panel" auto / minmax(0, 1fr) 320px;
   height: 100dvh;
   background: var(--ink);
 }

@@ -2,13 +2,14 @@
 // puzzles.
 import widgets/toasts
 import widgets/tooltips
+import ./ui/header { Header }
 import ./ui/map { MapView }
 import ./ui/panel { Panel }
 import ./ui/timeline { Timeline }
 
 view Page() {
   <main class="dark">
-    <header><h1>"The Branch Line to Yesterday"</h1></header>
+    <Header/>
     <MapView/>
     <Timeline/>
     <Panel/>

@@ -128,3 +128,23 @@ test "a pinch zooms the map about the fingers, and lays no track" {
     < 2.0
   expect tab.texts(css("#rail-left")) == ["27 of 72 to spare"]
 }
+
+test "each day has its own puzzle, which its answer solves" {
+  set_time_limit(120s)
+  tab = open_page()
+  tab.click("Wed")
+  expect tab.texts(css("h2")) == ["The Morning Rush"]
+  expect tab.is_disabled("Undo")
+  tab.click("Show an answer")
+  expect tab.texts(css("#on-time")) == ["70 of 70 on time"]
+
+  // The bridge's eastbound line is booked solid in the morning, and its westbound line isn't.
+  (eastbound, westbound) =
+    (spot(10, 6, east: 0.5, south: -0.15), spot(10, 6, east: 0.5, south: 0.15))
+  show_time(tab, 10)
+  expect hue(look(tab, eastbound)) == :red and look(tab, eastbound).r > 190
+  expect look(tab, westbound).r < 150
+  expect hue(look(tab, spot(10, 3))) == :blue  // This was a field on Monday.
+  show_time(tab, 20)
+  expect look(tab, eastbound).r < 150
+}

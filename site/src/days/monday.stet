@@ -20,7 +20,7 @@ pub fn new() -> Puzzle {
     T T . . T T T . D . . T . F . . . . T T
     """)
   built = "A 4,4 4,5 11,5 13,5 14,6 16,6 1; E 14,2 15,4 1;"
-    + "x 13,10 11,8 10,7 6,7 5,9 4,10 B; x 16,12 F;"
+    + "x 13,10 12,8 11,8 10,7 6,7 5,9 4,9 4,10 B; x 16,12 F;"
   Puzzle {
     title: "The Early Post",
     story: "The tunnel under the river comes out earlier than it goes in. Drag to lay track for "

@@ -1,13 +1,28 @@
 // There's a puzzle for each day. rules/country.stet says what the marks on their maps mean.
 import ../rules/puzzle { Puzzle }
+import ./friday
 import ./monday
+import ./saturday
+import ./thursday
+import ./tuesday
+import ./wednesday
 
 pub table Weekday | label: Str {
-  monday          | "Monday"
+  monday          | "Mon"
+  tuesday         | "Tue"
+  wednesday       | "Wed"
+  thursday        | "Thu"
+  friday          | "Fri"
+  saturday        | "Sat"
 }
 
 pub fn puzzle_for(day: Weekday) -> Puzzle {
   match day {
     :monday => monday.new()
+    :tuesday => tuesday.new()
+    :wednesday => wednesday.new()
+    :thursday => thursday.new()
+    :friday => friday.new()
+    :saturday => saturday.new()
   }
 }

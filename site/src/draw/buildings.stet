@@ -42,7 +42,7 @@ fn smoke(edit brush: Brush, at: Vec2, seed: F32, sky: Sky) {
 
 // A stone arch in a grassy hill. Its clock shows the hour at the tunnel's other end.
 pub fn portal(edit brush: Brush, at: Vec2, glow: Rgb, hours_away: F32, sky: Sky) {
-  hill = max(oval(at, vec2(0, 0), vec2(0.98, 1.05)), at.x * at.x * 0.12 - 0.06 - at.y)
+  hill = max(oval(at, vec2(0, 0), vec2(0.98, 1.05)), at.x * at.x * 0.24 - 0.06 - at.y)
   brush.paint(hill, turf * (0.5 + at.y * 0.75 - at.x * sky.shadow.x * 0.25 + noise(at * 9) * 0.12))
 
   course = at.y * 9

@@ -2,8 +2,8 @@
 import gpu
 import graphics as g
 import shading {
-  Camera2d, Quad, Rgb, Vec2, abs, exp, floor, fract, noise, random, rgb, sin, smoothstep, srgb,
-  vec2,
+  Camera2d, Quad, Rgb, Rgba, Vec2, abs, exp, floor, fract, noise, random, rgb, sin, smoothstep,
+  srgb, vec2,
 }
 import ../rules/country { Country, Land }
 import ../rules/grid
@@ -13,7 +13,8 @@ import ./sky { Sky }
 // The scenery goes on for this many places beyond the grid, to fill windows of any shape.
 const border = 12
 
-pub data Patch { at: Vec2, land: Land, is_outside: Bool }
+// A patch `is_in_front` if something tall on it would hide a place where track can go.
+pub data Patch { at: Vec2, land: Land, is_outside: Bool, is_in_front: Bool }
 
 // Rivers and ridges carry on beyond the grid, and the rest is forest.
 pub fn patches(country: Country) -> List<Patch> {
@@ -24,7 +25,9 @@ pub fn patches(country: Country) -> List<Patch> {
       is_outside = grid.place_at(column, row) is none
       is_forest = is_outside and country.land[nearest] is not :water | :rock
       land: Land = if is_forest { :wood } else { country.land[nearest] }
-      found.push(Patch { at: layout.center_at(column, row), land, is_outside })
+      behind = [-1, 0].filter_map(side => grid.place_at(column + side + row.floor_mod(2), row - 1))
+      is_in_front = behind.any(place => country.is_open(place))
+      found.push(Patch { at: layout.center_at(column, row), land, is_outside, is_in_front })
     }
   }
 
@@ -45,25 +48,21 @@ table channel_of(land: Land) -> Rgb {
 
 // Blurs the grid into a texture of how wet, wooded and rocky the ground is, so that no hexagons
 // show.
-pub fn survey(country: Country) -> g.Texture {
-  g.create_texture_by_drawing(
-    640,
-    480,
-    shading.transparent,
-    (edit pass) => {
-      pass.camera = surveyed
-      pass.draw_quads(
-        gpu.Buffer.of(patches(country)),
-        :add,
-        patch => Quad.square(patch.at, 1.7),
-        (pixel, patch) => {
-          channel_of(patch.land)
-            .with_alpha(exp((pixel.position_2d() - patch.at).length_squared() * -2.3) * 0.66)
-        },
-      )
-    },
-    sampler: g.Sampler { repeats: false, mipmaps: false },
-  )
+pub fn survey(edit frame: g.Frame, land: gpu.Buffer<Patch>) -> g.Texture {
+  frame.render_to_texture(400, 280, shading.transparent, (edit pass) => {
+    pass.camera = surveyed
+    pass.draw_quads(
+      land,
+      :add,
+      patch => Quad.square(patch.at, 1.6),
+      (pixel, patch) => patch.blurred(pixel.position_2d()),
+    )
+  })
+}
+
+// The weights of all the patches around a point add up to about 1.0.
+fn Patch.blurred(self, at: Vec2) -> Rgba {
+  channel_of(@land).with_alpha(exp((at - @at).length_squared() * -2.3) * 0.66)
 }
 
 const pasture: Rgb = srgb(0x6f9a55)

@@ -49,15 +49,13 @@ pub fn arrange(country: Country, tunnels: [Tunnel], busy: [Vec2]) -> List<Prop> 
 }
 
 fn growing_on(patch: Patch, seed: Int) -> List<Prop> {
+  foot = patch.at + vec2(0, if patch.is_in_front { 0.45 } else { 0.3 })
   match patch.land {
     :wood => {
       kind: Kind = if noise(patch.at * 0.35 + 20) + random(seed) * 0.3 > 0.75 { :fir } else { :oak }
-
-      // The trees along the south edge stand back, so that they don't hide the last row.
-      setback: F32 = if patch.at.y > layout.map_size.y + 0.1 { 0.65 } else { 0.3 }
-      scatter(kind, patch.at + vec2(0, setback), if patch.is_outside { 2 } else { 3 }, 0.46, seed)
+      scatter(kind, foot, if patch.is_outside { 2 } else { 3 }, 0.46, seed)
     }
-    :rock => scatter(:peak, patch.at + vec2(0, 0.25), 1, 0.85, seed)
+    :rock => scatter(:peak, foot, 1, if patch.is_in_front { 0.68 } else { 0.9 }, seed)
     :meadow if random(seed + 15) < 0.06 => scatter(:sheep, patch.at, 3, 0.15, seed)
     else => []
   }

@@ -6,7 +6,7 @@ import shading { Camera2d, Quad, Rgb, Vec2, rgb, vec2 }
 import ../rules/day { ticks_per_hour }
 import ../rules/plan { Plan }
 import ./acorn { Acorn }
-import ./ground
+import ./ground { Patch }
 import ./layout { Viewport, center_of }
 import ./lights { Glow }
 import ./paint { Brush }
@@ -22,7 +22,7 @@ const shadow_color: Rgb = rgb(0.004, 0.012, 0.03)
 
 // What stays on the GPU for as long as the plan is the same.
 pub type Scene {
-  land: g.Texture,
+  patches: gpu.Buffer<Patch>,
   bends: gpu.Buffer<Bend>,
   yards: gpu.Buffer<Vec2>,
   props: gpu.Buffer<Prop>,
@@ -31,7 +31,7 @@ pub type Scene {
 pub fn Scene.new(plan: Plan) -> Scene {
   shape = Railway(plan)
   Scene {
-    land: ground.survey(plan.country),
+    patches: gpu.Buffer.of(ground.patches(plan.country)),
     bends: gpu.Buffer.of(shape.bends()),
     yards: gpu.Buffer.of(plan.country.sites().map(center_of)),
     props: gpu.Buffer.of(props.arrange(plan.country, plan.network().tunnels, shape.busy_points())),
@@ -51,13 +51,14 @@ pub fn Scene.draw(
   (camera, sky) = (viewport.camera(), Sky(time / F32(ticks_per_hour)))
   shot = Shot { camera, sky, pixel_size: camera.size.y / F32(frame.height) }
   acorns = traffic.acorns(time)
+  land = ground.survey(edit frame, @patches)
   lighting = lights.illuminate(edit frame, camera, sky, lights.lamps(traffic.network, acorns, sky))
   overhead = threads.wishes(traffic.strays, time) + threads.between_selves(acorns)
 
   frame.render_to_screen(shading.black, (edit pass) => {
     pass.camera = camera
     pass.fill(
-      pixel => ground.color_at(pixel.position_2d(), @land, sky) * shot.brush(pixel, lighting).light
+      pixel => ground.color_at(pixel.position_2d(), land, sky) * shot.brush(pixel, lighting).light
     )
     @draw_tracks(edit pass, shot, lighting)
     strands.draw(edit pass, threads.jammed_lines(traffic, time), shot.pixel_size)

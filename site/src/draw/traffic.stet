@@ -119,7 +119,8 @@ fn queuing(trip: Trip, step: Size, time: F32) -> Acorn {
   (waited, left) = (time - F32(tick_of(ride[first])), F32(tick_of(ride[last])) - time)
   aside = smoothstep(0, 0.7, min(waited, left))
   Acorn {
-    at: center_of(place_of(ride[step])) + direction(left * 0.8) * ((0.42 + left * 0.03) * aside),
+    at: center_of(place_of(ride[step]))
+      + direction(left * 0.8) * ((0.42 + min(left, 10) * 0.03) * aside),
     color: trip.color,
     size: riding_size * (1 - aside * 0.2),
     wagon: 1 - aside,

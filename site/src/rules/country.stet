@@ -1,5 +1,5 @@
 // The land that a railway is built on, which is read from a picture in text.
-import ./grid { Place, column_of, place_count, row_of }
+import ./grid { Place, place_count, row_of }
 import ./network { Track }
 
 // A `plot` is the ground behind a village or a portal, where its houses or its hill stand.
@@ -98,13 +98,13 @@ pub fn Country.find(self, word: Str) -> Place {
   grid.place_at(column, row) else panic("off the map")
 }
 
-// The track for routes such as "A 7,5 1; x B", which run straight from each place to the next.
+// The track for routes such as "A 7,5 1; x B", by a shortest way from each place to the next.
 pub fn Country.tracks_along(self, routes: Str) -> List<Track> {
   var tracks = List<Track>()
   for route in routes.split(';') {
     corners = route.words().list().map(word => @find(word))
     for i in 1..corners.size {
-      tracks += network.tracks_through(grid.line(corners[i - 1], corners[i]))
+      tracks += network.tracks_through(@way(corners[i - 1], corners[i]) else panic("no way"))
     }
   }
 

@@ -34,14 +34,3 @@ pub fn neighbors(place: Place) -> List<Place> {
 
   found
 }
-
-// A shortest chain of neighbors from one place to another, with both ends.
-pub fn line(from: Place, to: Place) -> List<Place> {
-  var places: List<Place> = [from], here = from
-  while here != to {
-    here = neighbors(here).min_by(next => distance(next, to)) else panic("a place has neighbors")
-    places.push(here)
-  }
-
-  places
-}

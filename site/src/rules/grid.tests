@@ -4,10 +4,3 @@ test "a place has six neighbors, and fewer at an edge" {
   expect neighbors(0) == [1, 20]
   expect neighbors(39) == [19, 38, 59]
 }
-
-test "a line takes as many steps as the distance says" (from: Place, to: Place) {
-  places = line(from, to)
-  expect places.size == distance(from, to) + 1
-  expect places.first() == from and places.last() == to
-  for i in 1..places.size { expect neighbors(places[i - 1]).has(places[i]) }
-}

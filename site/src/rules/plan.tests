@@ -38,3 +38,10 @@ test "any sketch can be built, and what's built reads back the same" (sketch: Sk
   plan = small_plan().rebuilt(sketch)
   expect plan.rebuilt(plan.sketch()) == plan
 }
+
+test "a way over open country takes as many steps as the distance says" (from: Place, to: Place) {
+  places = Country(".".repeat(grid.place_count)).way(from, to) else []
+  expect places.size == grid.distance(from, to) + 1
+  expect places.first() == from and places.last() == to
+  for i in 1..places.size { expect grid.neighbors(places[i - 1]).has(places[i]) }
+}

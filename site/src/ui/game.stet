@@ -1,12 +1,13 @@
 // The puzzle in hand, what has been built for it, and the day that comes of that.
 import extra/undo { History }
-import ../days/week
+import ../days/week { Weekday }
 import ../draw/traffic { Traffic }
 import ../rules/network { Hours }
 import ../rules/plan { Plan }
 import ../rules/verdict
 
-pub var puzzle = week.puzzle_for(:monday)
+pub var today = Weekday.monday
+pub live puzzle = week.puzzle_for(@today)
 var built = week.puzzle_for(:monday).start
 
 // While a stroke is being drawn, the day is booked on this.
@@ -17,6 +18,12 @@ pub live plan = @draft else @built
 pub live timetable = @puzzle.book(@plan)
 pub live traffic = Traffic(@plan, @timetable)
 pub live verdicts = verdict.judge(@timetable, @puzzle.orders.size)
+
+pub fn open_day(day: Weekday) {
+  @today = day
+  (@built, @draft) = (@puzzle.start, none)
+  @history.clear()
+}
 
 pub fn preview(changed: Plan) {
   if changed != @plan { @draft = changed }

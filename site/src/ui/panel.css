@@ -1,4 +1,4 @@
-aside { grid-area: panel; display: flex; flex-direction: column; gap: 0.9rem; padding: 0.3rem 1rem; overflow-y: auto; }
+.panel { margin: 0; grid-area: panel; display: flex; flex-direction: column; gap: 0.9rem; padding: 0.3rem 1rem; overflow-y: auto; }
 h2 { font-size: 1.5rem; }
 hgroup p { margin: 0.2rem 0 0; font-size: 0.93em; line-height: 1.4; }
 

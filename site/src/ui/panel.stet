@@ -1,5 +1,6 @@
 // The panel beside the map, with the day's story, its tunnels and its orders.
 import icons { Icon }
+import widgets/tabs
 import ../draw/colors
 import ../rules/day { clock_text, span_text }
 import ../rules/puzzle { Order }
@@ -8,7 +9,7 @@ import ./game
 import ./tools { Tools }
 
 pub view Panel() {
-  <aside>
+  <tabs.Panel id="days" class="panel">
     <hgroup>
       <h2>{game.puzzle.title}</h2>
       <p>{game.puzzle.story}</p>
@@ -39,7 +40,7 @@ pub view Panel() {
         }
       </ul>
     </section>
-  </aside>
+  </tabs.Panel>
 }
 
 view TunnelDial(index: Size, name: Str, hours: Int) {
