@@ -1,5 +1,5 @@
 import test_tabs { css, wait }
-import ./looking { brightness, drag, hue, look, open_page, point, redraw, show_time, spot }
+import ./looking { brightness, drag, hue, look, look_at_chart, open_page, redraw, show_time, spot }
 
 with test_tabs
 
@@ -147,4 +147,13 @@ test "each day has its own puzzle, which its answer solves" {
   expect hue(look(tab, spot(10, 3))) == :blue  // This was a field on Monday.
   show_time(tab, 20)
   expect look(tab, eastbound).r < 150
+}
+
+test "the chart has a line for each ride, and a needle at the present" {
+  set_time_limit(120s)
+  tab = open_page()
+  show_time(tab, 1)
+  expect brightness(look_at_chart(tab, 1.0, 10.0)) > 200
+  expect hue(look_at_chart(tab, 5.0, 7.5)) == :yellow   // Ashby's second acorn is here then.
+  expect brightness(look_at_chart(tab, 3.5, 7.5)) < 70  // Nothing has come so far yet.
 }

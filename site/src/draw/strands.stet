@@ -33,11 +33,16 @@ fn Strand.color_at(self, t: F32, aside: F32, pixel_size: F32) -> Rgba {
 }
 
 pub fn draw(edit pass: g.RenderPass, list: [Strand], pixel_size: F32) {
-  (strands, camera) = (gpu.Buffer.of(list), pass.camera)
+  draw_kept(edit pass, gpu.Buffer.of(list), pixel_size)
+}
+
+// The same, for strands that stay on the GPU from frame to frame.
+pub fn draw_kept(edit pass: g.RenderPass, strands: gpu.Buffer<Strand>, pixel_size: F32) {
+  camera = pass.camera
   pass.draw(
     :triangle_strip,
     (pieces + 1) * 2,
-    list.size,
+    strands.size,
     :alpha,
     (corner, i) => {
       (strand, t) = (strands.items()[i], F32(corner / 2) / pieces)

@@ -1,5 +1,7 @@
 // Whether the browser has a GPU to draw with. It's none until that's known.
+import browser
 import gpu
+import shading { Vec2, vec2 }
 
 pub var has_gpu: Bool? = none
 
@@ -14,4 +16,9 @@ task find_gpu {
 
     await sleep(2s)
   }
+}
+
+// A canvas's size in the page's pixels, which is never zero.
+pub fn size_of(canvas: HTMLCanvasElement) -> Vec2 {
+  vec2(F32(max(canvas.client_width, 1)), F32(max(canvas.client_height, 1)))
 }

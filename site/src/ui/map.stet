@@ -29,7 +29,7 @@ task draw {
   loop {
     _ = await Window.next_frame()
     graphics.resize_to_display(canvas)
-    pointer.resize(canvas.client_width, canvas.client_height)
+    pointer.resize(device.size_of(canvas))
     scenery.draw(canvas, pointer.viewport, game.traffic, F32(clock.now.time), @markers)
   }
 }

@@ -17,9 +17,7 @@ var drawing: Stroke? = none
 
 pub fn choose(chosen: Tool) { @tool = chosen }
 
-pub fn resize(width: Int, height: Int) {
-  @viewport.size = vec2(F32(max(width, 1)), F32(max(height, 1)))
-}
+pub fn resize(size: Vec2) { @viewport.size = size }
 
 fn point_of(event: PointerEvent) -> Vec2 { @viewport.point_at(vec2(F32(event.x), F32(event.y))) }
 

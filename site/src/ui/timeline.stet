@@ -1,10 +1,32 @@
-// The clock, the buttons that play the day, and the slider that scrubs it.
+// The clock, the buttons that play the day, and the chart that scrubs it.
+import browser
+import graphics
 import icons { Icon }
+import shading { vec2 }
+import ../draw/chart { Chart }
 import ../rules/day { clock_text, last_tick, ticks_per_hour }
 import ../rules/playback { Heading }
 import ./clock
+import ./device
+import ./game
 
 const notches_per_tick = 15
+
+var screen: HTMLCanvasElement? = none
+var size = vec2(1, 1)
+
+task draw {
+  run while device.has_gpu == true and @screen is some(canvas)
+  restart on game.plan, @size
+
+  graph = Chart(game.traffic, @size)
+  loop {
+    _ = await Window.next_frame()
+    graphics.resize_to_display(canvas)
+    graph.draw(canvas, game.traffic, F32(clock.now.time))
+    @size = device.size_of(canvas)
+  }
+}
 
 pub view Timeline() {
   live tick = clock.now.time.to_int_clamped(0, last_tick)
@@ -24,6 +46,9 @@ pub view Timeline() {
       </div>
     </div>
     <div class="day">
+      <canvas id="chart" role="img" aria-label="Every ride of the day, by place and time" on.mount={@screen = element}></canvas>
+      <span class="west">"west"</span>
+      <span class="east">"east"</span>
       <input
         type="range"
         aria-label="Time of day"
