@@ -14,7 +14,7 @@ pub fn new() -> Puzzle {
     T T . . . . . . . . = = . . . . . T T T
      ^ . . . . . . . . ~ ~ ~ . . . . . . T T
     ^ . . . . . . x . . ~ ~ . . . . . . . .
-     . . . . . ^ ^ ^ . . ~ ~ . . . . . . . .
+     . . . . . ^ . . . . ~ ~ . . . . . . . .
     . . . . . . . ^ ^ ^ ^ ~ ~ . . . . D . .
      . B . . . 1 . . ^ ^ ^ ~ ~ . . . . . . .
     . . . . . . . ^ ^ ^ ^ ~ ~ . T T . . . T

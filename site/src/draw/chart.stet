@@ -5,9 +5,8 @@ import gpu
 import graphics as g
 import shading { Camera2d, Rgb, Vec2, abs, fract, gray, rgb, smoothstep, vec2, white }
 import ../rules/day { last_tick }
-import ../rules/stops { Stop, place_of, stop_at, tick_of }
+import ../rules/stops { Stop, place_of, tick_of }
 import ../rules/timetable { is_passage }
-import ./colors
 import ./layout { center_of, map_size }
 import ./lights { Glow }
 import ./sky { Sky }
@@ -21,7 +20,7 @@ pub type Chart { size: Vec2, lines: gpu.Buffer<Strand> }
 
 pub fn Chart.new(traffic: Traffic, pixels: Vec2) -> Chart {
   size = pixels / pixels_per_unit
-  var lines = jam_bands(traffic, size)
+  var lines = List<Strand>()
   for passage in traffic.passages {
     lines.push(step_line(passage.entering, passage.leaving, passage.color.with_alpha(0.2), size))
   }
@@ -48,15 +47,6 @@ fn step_line(from: Stop, to: Stop, color: shading.Rgba, size: Vec2) -> Strand {
   outward = shading.sign(start.y + end.y - size.y)
   bow = if is_passage(from, to) { vec2(0, outward * size.y * 0.1) } else { Vec2.zero() }
   Strand { from: start, to: end, color, width: 0.02, bow }
-}
-
-fn jam_bands(traffic: Traffic, size: Vec2) -> List<Strand> {
-  traffic.jams.map(jam => Strand {
-    from: plot_stop(stop_at(jam.from, jam.start), size),
-    to: plot_stop(stop_at(jam.from, jam.end), size),
-    color: colors.jam.with_alpha(0.2),
-    width: size.y / (map_size.x + 1),
-  })
 }
 
 pub fn Chart.draw(self, canvas: HTMLCanvasElement, traffic: Traffic, time: F32) {
