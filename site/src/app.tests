@@ -1,4 +1,4 @@
-import test_tabs { css, wait }
+import test_tabs { becomes_true, css, wait }
 import ./looking { brightness, drag, hue, look, look_at_chart, open_page, redraw, show_time, spot }
 
 with test_tabs
@@ -156,4 +156,25 @@ test "the chart has a line for each ride, and a needle at the present" {
   expect brightness(look_at_chart(tab, 1.0, 10.0)) > 200
   expect hue(look_at_chart(tab, 5.0, 7.5)) == :yellow   // Ashby's second acorn is here then.
   expect brightness(look_at_chart(tab, 3.5, 7.5)) < 70  // Nothing has come so far yet.
+}
+
+test "clicking an acorn follows it, and the clock runs back while it's in the tunnel" {
+  set_time_limit(120s)
+  tab = open_page()
+  tab.type("Time of day", "{9 * 60 + 15}")
+  drag(tab, [spot(14, 2, south: -0.1)])
+  expect tab.texts(css("article li")) == [
+    "09:00 Sent from Elmstead",
+    "10:15 Goes into Bygone Tunnel",
+    "06:15 Comes out",
+    "07:30 Reaches Fernhill, 2 h 45 min older",
+  ]
+  expect tab.texts(css("#rail-left")) == ["27 of 72 to spare"]
+
+  tab.set_frame_rate(10)
+  tab.click("4×")
+  expect becomes_true(4s, () => tab.count(css("li.ahead")) == 1)
+  expect tab.texts(css("#clock")) == ["06:15"] and tab.is_visible("Stop following")
+  tab.click("Tue")
+  expect not tab.is_visible("Stop following")
 }

@@ -20,8 +20,7 @@ pub fn new() -> Puzzle {
     . . . . T T ^ ^ T . . . . T ^ ^ . . . T
     """)
   built = map.tracks_along("A 2,4 3,7 1; x 8,8 9,11 D")
-  needed =
-    map.tracks_along("B 2,11 4,8 1; x 2; C 9,5 9,7; 16,7 E; y 17,8 16,11 F; y 15,7 14,6 2")
+  needed = map.tracks_along("B 2,11 4,8 1; x 2; C 9,5 9,7; 16,7 E; y 17,8 16,11 F; y 15,7 14,6 2")
   Puzzle {
     title: "Two Clocks",
     story: "Two tunnels share eight hours between them, and that isn't enough to go around. But "

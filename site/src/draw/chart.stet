@@ -27,7 +27,9 @@ pub fn Chart.new(traffic: Traffic, pixels: Vec2) -> Chart {
 
   for trip in traffic.trips {
     for (from, to) in trip.booking.steps() {
-      if not is_passage(from, to) { lines.push(step_line(from, to, trip.color.with_alpha(0.75), size)) }
+      if not is_passage(from, to) {
+        lines.push(step_line(from, to, trip.color.with_alpha(0.75), size))
+      }
     }
   }
 
@@ -49,7 +51,7 @@ fn step_line(from: Stop, to: Stop, color: shading.Rgba, size: Vec2) -> Strand {
   Strand { from: start, to: end, color, width: 0.02, bow }
 }
 
-pub fn Chart.draw(self, canvas: HTMLCanvasElement, traffic: Traffic, time: F32) {
+pub fn Chart.draw(self, canvas: HTMLCanvasElement, traffic: Traffic, time: F32, followed: Size?) {
   frame = g.Frame.new(canvas)
   pixel_size = @size.y / F32(frame.height)
   now = plot(time, 0, @size).x
@@ -60,9 +62,21 @@ pub fn Chart.draw(self, canvas: HTMLCanvasElement, traffic: Traffic, time: F32) 
     pass.camera = Camera2d { top_left: Vec2.zero(), size: @size }
     pass.fill(pixel => paper(pixel.uv.x * 24))
     strands.draw_kept(edit pass, @lines, pixel_size)
+    if followed is some(trip) { @pick_out(edit pass, traffic.trips[trip], pixel_size) }
     strands.draw(edit pass, [needle], pixel_size)
-    lights.draw_rings(edit pass, riders.map(acorn => Glow { at: plot(time, acorn.at.x, @size), radius: 0.04, color: acorn.color }))
+    lights.draw_rings(edit pass, riders.map(acorn => Glow {
+      at: plot(time, acorn.at.x, @size),
+      radius: 0.04,
+      color: acorn.color,
+    }))
   })
+}
+
+// Dims all the other rides.
+fn Chart.pick_out(self, edit pass: g.RenderPass, trip: Trip, pixel_size: F32) {
+  pass.fill_with_alpha(:alpha, pixel => paper(pixel.uv.x * 24).with_alpha(0.88))
+  lines = trip.booking.steps().map(((from, to)) => step_line(from, to, white.opaque(), @size))
+  strands.draw(edit pass, lines.map(line => Strand { ..line, width: 0.04 }), pixel_size)
 }
 
 // The background is tinted by the sky, and ruled at each hour.

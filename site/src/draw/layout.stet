@@ -42,6 +42,14 @@ pub fn Viewport.drag(edit self, from: Vec2, to: Vec2, scale: F32) {
   @look_at(@center + held - @point_at(to))
 }
 
+// As `closeness` runs from 0.0 to 1.0, this goes from the view as it is to a close look at a point.
+pub fn Viewport.closing_in(self, at: Vec2, closeness: F32) -> Viewport {
+  t = shading.smoothstep(0, 1, closeness)
+  var closer = Viewport { ..self, zoom: shading.mix(@zoom, max(@zoom, 1.6), t) }
+  closer.look_at(@center.mix(at, t))
+  closer
+}
+
 fn Viewport.look_at(edit self, at: Vec2) {
   leeway = framed_size * (1 - 1 / @zoom) / 2
   @center = at.max(middle - leeway).min(middle + leeway)

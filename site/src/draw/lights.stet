@@ -79,6 +79,10 @@ pub fn rings(passages: [Passage], time: F32) -> List<Glow> {
   glows
 }
 
+pub fn halos(acorns: [Acorn]) -> List<Glow> {
+  acorns.map(acorn => Glow { at: acorn.center(), radius: acorn.size + 0.16, color: gray(1) })
+}
+
 // A ring on the place under the pointer, and a surveyor's peg in each open place around it.
 pub fn pegs(country: Country, under: Place) -> List<Glow> {
   var glows: List<Glow> = [Glow { at: center_of(under), radius: 0.36, color: gray(0.7) }]

@@ -38,22 +38,23 @@ pub fn Scene.new(plan: Plan) -> Scene {
   }
 }
 
-// `time` is in ticks. `markers` are rings that show what the pointer is over.
-pub fn Scene.draw(
-  self,
-  canvas: HTMLCanvasElement,
-  viewport: Viewport,
-  traffic: Traffic,
-  time: F32,
-  markers: [Glow],
-) {
+// What one frame is to show. `time` is in ticks, `markers` show what the pointer is over, and
+// `chosen` is the trip whose selves are picked out.
+pub data Cue { viewport: Viewport, time: F32, markers: List<Glow>, chosen: Size? }
+
+pub fn Scene.draw(self, canvas: HTMLCanvasElement, traffic: Traffic, cue: Cue) {
+  (viewport, time) = (cue.viewport, cue.time)
   var frame = g.Frame.new(canvas)
   (camera, sky) = (viewport.camera(), Sky(time / F32(ticks_per_hour)))
   shot = Shot { camera, sky, pixel_size: camera.size.y / F32(frame.height) }
   acorns = traffic.acorns(time)
   land = ground.survey(edit frame, @patches)
   lighting = lights.illuminate(edit frame, camera, sky, lights.lamps(traffic.network, acorns, sky))
-  overhead = threads.wishes(traffic.strays, time) + threads.between_selves(acorns)
+  picked = acorns.filter(acorn => acorn.booking is some(trip) and cue.chosen == Size(trip))
+  rings = lights.rings(traffic.passages, time) + lights.halos(picked) + cue.markers
+  overhead = threads.wishes(traffic.strays, time)
+    + threads.between_selves(acorns)
+    + threads.picked_out(picked)
 
   frame.render_to_screen(shading.black, (edit pass) => {
     pass.camera = camera
@@ -63,7 +64,7 @@ pub fn Scene.draw(
     @draw_tracks(edit pass, shot, lighting)
     strands.draw(edit pass, threads.jammed_lines(traffic, time), shot.pixel_size)
     @draw_props(edit pass, shot, lighting)
-    lights.draw_rings(edit pass, lights.rings(traffic.passages, time) + markers)
+    lights.draw_rings(edit pass, rings)
     strands.draw(edit pass, overhead, shot.pixel_size)
     draw_acorns(edit pass, acorns, shot)
   })

@@ -27,6 +27,11 @@ pub fn between_selves(acorns: [Acorn]) -> List<Strand> {
   threads
 }
 
+pub fn picked_out(selves: [Acorn]) -> List<Strand> {
+  between_selves(selves)
+    .map(thread => Strand { ..thread, color: white.with_alpha(0.9), width: 0.04 })
+}
+
 // A thread floats up like gossamer, and a little to the west so that upright ones curve too.
 fn arch(from: Vec2, to: Vec2) -> Vec2 { vec2(-0.06, -0.15) * (to - from).length() }
 

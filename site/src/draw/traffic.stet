@@ -87,6 +87,24 @@ pub fn Traffic.acorns(self, time: F32) -> List<Acorn> {
   acorns
 }
 
+// Where a trip's parcel is after so many steps of its ride. In a tunnel, it's between the two ends.
+pub fn Traffic.track(self, trip: Size, steps: F32, time: F32) -> Vec2 {
+  (ride, step) = (@trips[trip].booking.ride, steps.floor().to_int_clamped())
+  if step < 0 { return @locate(@trips[trip], :unsent, time).at }
+  if step >= ride.size - 1 { return @locate(@trips[trip], :delivered, time).at }
+  if not is_passage(ride[step], ride[step + 1]) {
+    return @locate(@trips[trip], :riding(step), time).at
+  }
+
+  center_of(place_of(ride[step])).mix(center_of(place_of(ride[step + 1])), steps - F32(step))
+}
+
+// The trip of the acorn that's under a point, if that one is booked.
+pub fn Traffic.trip_at(self, at: Vec2, time: F32) -> Size? {
+  nearest = try @acorns(time).min_by(acorn => (acorn.center() - at).length())
+  if (nearest.center() - at).length() < 0.45 { Size(try nearest.booking) } else { none }
+}
+
 fn Traffic.locate(self, trip: Trip, whereabouts: Whereabouts, time: F32) -> Acorn {
   (parcel, ride) = (trip.booking.parcel, trip.booking.ride)
   match whereabouts {

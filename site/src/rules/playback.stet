@@ -1,5 +1,7 @@
 // Which moment of the finished day is on show, and how that moves.
 import ./day { Tick, last_tick }
+import ./stops { tick_of }
+import ./timetable { Booking }
 
 const ticks_per_second = 1.8
 const fast_pace = 4.0
@@ -15,6 +17,7 @@ pub table Heading | sign: F64 {
 pub type Playback {
   pub readonly time: F64,
   pub readonly heading: Heading = :forward,
+  pub readonly tour: Tour? = none,
   pub is_fast: Bool = false,
 }
 
@@ -23,13 +26,60 @@ pub fn Playback.new(start: Tick) -> Playback { Playback { time: F64(start) } }
 pub fn Playback.play(edit self, heading: Heading) { @heading = heading }
 
 pub fn Playback.scrub_to(edit self, time: F64) {
-  @play(:paused)
-  @time = time.clamp(0.0, day_length)
+  (@time, @heading, @tour) = (time.clamp(0.0, day_length), :paused, none)
 }
+
+pub fn Playback.follow(edit self, booking: Booking) {
+  (@heading, @tour) = (:forward, Tour(booking, @time))
+}
+
+pub fn Playback.stop_following(edit self) { @tour = none }
 
 // The day plays in a loop, whichever way it's going.
 pub fn Playback.advance(edit self, seconds: F64) {
-  @time += seconds * ticks_per_second * @heading.sign * (if @is_fast { fast_pace } else { 1.0 })
+  ticks = seconds * ticks_per_second * @heading.sign * (if @is_fast { fast_pace } else { 1.0 })
+  if edit @tour is some(tour) and tour.advance(ticks) is some(time) {
+    @time = time
+    return
+  }
+
+  @tour = none
+  @time += ticks
   if @time > day_length { @time = 0.0 }
   if @time < 0.0 { @time = day_length }
+}
+
+// A tour plays the day as one parcel lives it, so the whole world rewinds while that's in a tunnel.
+// `times` are the moments to pass through, and `position` counts along them.
+pub type Tour { pub readonly booking: Booking, times: List<F64>, position: F64 = 0.0 }
+
+// Before the ride, a tour winds the clock from the present, and watches the parcel leave its pile.
+const steps_before_ride = 2.0
+
+// A leap in time takes as long to watch as this many ticks.
+const ticks_per_leap = 4.0
+
+fn Tour.new(booking: Booking, now: F64) -> Tour {
+  var times: List<F64> = [now, F64(max(booking.parcel.sent - 1, 0))]
+  times += booking.ride.map(stop => F64(tick_of(stop)))
+  times.push(F64(min(booking.arrival() + 1, last_tick)))
+  Tour { booking, times }
+}
+
+// How many steps of its ride the parcel has taken. It's negative before the ride begins.
+pub fn Tour.steps_taken(self) -> F64 { @position - steps_before_ride }
+
+// Returns the time of day, or none once the tour has run off either end.
+fn Tour.advance(edit self, ticks: F64) -> F64? {
+  (start, end) = try @step()
+  @position += if end == start + 1.0 { ticks } else { ticks / ticks_per_leap }
+
+  (from, to) = try @step()
+  t = @position - @position.floor()
+  from + (to - from) * (if to == from + 1.0 { t } else { t * t * (3.0 - 2.0 * t) })
+}
+
+fn Tour.step(self) -> (F64, F64)? {
+  index = try @position.floor().to_int()
+  (try @times.get(index), try @times.get(index + 1))
 }

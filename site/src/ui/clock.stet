@@ -1,11 +1,15 @@
 // The clock that the picture follows.
 import ../rules/day { ticks_per_hour }
 import ../rules/playback { Heading, Playback }
+import ../rules/timetable { Booking }
+import ./camera
+import ./game
 
 // The page opens at an hour when the lines are busy.
 const opening_tick = 9 * ticks_per_hour
 
 pub var now = Playback(opening_tick)
+pub live followed = @now.tour?.booking
 
 pub fn play(heading: Heading) { @now.play(heading) }
 
@@ -13,13 +17,26 @@ pub fn scrub_to(time: F64) { @now.scrub_to(time) }
 
 pub fn toggle_speed() { @now.is_fast = not @now.is_fast }
 
+pub fn follow(booking: Booking) { @now.follow(booking) }
+
+pub fn stop_following() { @now.stop_following() }
+
+// A parcel's ride may not be the same once the railway has changed.
+task end_stale_tour {
+  restart on game.plan
+
+  stop_following()
+}
+
 task keep_time {
   var last_frame = await Window.next_frame()
   loop {
     frame = await Window.next_frame()
 
     // A hidden tab gets no frames, so the gap is limited.
-    @now.advance(min(frame - last_frame, 100.0) / 1000.0)
+    seconds = min(frame - last_frame, 100.0) / 1000.0
     last_frame = frame
+    @now.advance(seconds)
+    camera.advance(F32(seconds))
   }
 }

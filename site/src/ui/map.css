@@ -1,5 +1,6 @@
 .map { grid-area: map; position: relative; overflow: clip; user-select: none; container-type: size; }
 canvas { position: absolute; width: 100%; height: 100%; touch-action: none; cursor: crosshair; }
+.over-acorn { cursor: pointer; }
 .no-gpu { position: absolute; inset: 45% 0; text-align: center; }
 
 .sign {

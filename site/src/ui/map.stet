@@ -5,16 +5,21 @@ import shading { Vec2, vec2 }
 import ../draw/colors
 import ../draw/layout { center_of }
 import ../draw/lights { Glow }
-import ../draw/scene { Scene }
+import ../draw/scene { Cue, Scene }
+import ./camera
 import ./clock
 import ./device
 import ./game
 import ./pointer
 import ./stroke
+import ./ticket { Ticket }
 
 var screen: HTMLCanvasElement? = none
 
 live markers = pegs_under(pointer.hover) else []
+live hovered = trip_under(pointer.hover)
+
+fn trip_under(at: Vec2?) -> Size? { game.traffic.trip_at(try at, F32(clock.now.time)) }
 
 fn pegs_under(at: Vec2?) -> List<Glow>? {
   country = game.plan.country
@@ -29,8 +34,13 @@ task draw {
   loop {
     _ = await Window.next_frame()
     graphics.resize_to_display(canvas)
-    pointer.resize(device.size_of(canvas))
-    scenery.draw(canvas, pointer.viewport, game.traffic, F32(clock.now.time), @markers)
+    camera.resize(device.size_of(canvas))
+    scenery.draw(canvas, game.traffic, Cue {
+      viewport: camera.viewport,
+      time: F32(clock.now.time),
+      markers: @markers,
+      chosen: camera.followed else @hovered,
+    })
   }
 }
 
@@ -38,6 +48,7 @@ pub view MapView() {
   <section class="map">
     <canvas
       id="map"
+      class.over-acorn={@hovered is not none}
       role="img"
       aria-label="A map of the railway, with acorns riding on it"
       on.mount={@screen = element}
@@ -50,6 +61,7 @@ pub view MapView() {
       on.contextmenu={event.prevent_default()}
     ></canvas>
     if device.has_gpu == true { <Signs/> }
+    if camera.followed is some(trip) { <Ticket booking={game.timetable.bookings[trip]}/> }
     if device.has_gpu == false { <p class="no-gpu">"This page needs WebGPU."</p> }
   </section>
 }
@@ -68,7 +80,7 @@ view Signs() {
 }
 
 view Sign(at: Vec2, color: Literal, children: view()) {
-  live pixel = pointer.viewport.pixel_of(at)
+  live pixel = camera.viewport.pixel_of(at)
 
   <span class="sign" style.left="{@pixel.x}px" style.top="{@pixel.y}px" style.color={color}>
     children()

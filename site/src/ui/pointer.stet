@@ -1,12 +1,12 @@
 // What the mouse and fingers do on the map. One draws, and two, or the wheel, move the view.
 import shading { Vec2, vec2 }
-import extra/gestures { Motion }
+import extra/gestures
 import widgets/toasts
-import ../draw/layout { Viewport }
+import ./camera
+import ./clock
 import ./game
 import ./stroke { Stroke, Tool }
 
-pub var viewport = Viewport {}
 pub var tool = Tool.lay
 
 // Where the pointer is in the country, while it's over the map.
@@ -15,23 +15,31 @@ pub var hover: Vec2? = none
 var pointers = gestures.Pointers.new()
 var drawing: Stroke? = none
 
+// The trip of the acorn that was pressed on, which may have rolled on by the time it's let go.
+var pressed: Size? = none
+
 pub fn choose(chosen: Tool) { @tool = chosen }
 
-pub fn resize(size: Vec2) { @viewport.size = size }
-
-fn point_of(event: PointerEvent) -> Vec2 { @viewport.point_at(vec2(F32(event.x), F32(event.y))) }
+fn point_of(event: PointerEvent) -> Vec2 {
+  camera.viewport.point_at(vec2(F32(event.x), F32(event.y)))
+}
 
 pub fn press(event: PointerEvent) {
   @pointers.press(event)
   abandon_stroke()
   if @pointers.count() > 1 { return }
-  @drawing =
-    Stroke(if event.shift or event.button == 2 { :lift } else { @tool }, game.plan, point_of(event))
+  @pressed = game.traffic.trip_at(point_of(event), F32(clock.now.time))
+
+  // The view is about to draw back, so this is no time to begin a stroke.
+  if clock.followed is not none { return clock.stop_following() }
+  is_lifting = @tool == :lift or event.shift or event.button == 2
+  if is_lifting { @pressed = none }
+  @drawing = Stroke(if is_lifting { :lift } else { :lay }, game.plan, point_of(event))
 }
 
 pub fn move(event: PointerEvent) {
   @hover = point_of(event)
-  if @pointers.move(event) is some(motion) and motion.pointer_count > 1 { move_view(motion) }
+  if @pointers.move(event) is some(motion) and motion.pointer_count > 1 { camera.move(motion) }
   if edit @drawing is some(line) {
     line.move_to(point_of(event))
     game.preview(line.after)
@@ -39,7 +47,12 @@ pub fn move(event: PointerEvent) {
 }
 
 pub fn release(event: PointerEvent) {
-  @pointers.lift(event)
+  is_tap = @pointers.lift(event)
+  if is_tap and @pressed is some(trip) and game.timetable.bookings.get(trip) is some(booking) {
+    abandon_stroke()
+    return clock.follow(booking)
+  }
+
   var line = @drawing.take() else return
   line.move_to(point_of(event), is_end: true)
   game.build(line.after)
@@ -55,13 +68,8 @@ pub fn cancel(event: PointerEvent) {
 
 pub fn leave() { @hover = none }
 
-pub fn turn_wheel(event: PointerEvent) { move_view(gestures.wheel(event, always_zooms: true)) }
+pub fn turn_wheel(event: PointerEvent) { camera.move(gestures.wheel(event, always_zooms: true)) }
 
 fn abandon_stroke() {
   if @drawing.take() is some(line) { game.preview(line.before) }
-}
-
-fn move_view(motion: Motion) {
-  (pixel, shift) = (vec2(F32(motion.x), F32(motion.y)), vec2(F32(motion.dx), F32(motion.dy)))
-  @viewport.drag(pixel - shift, pixel, F32(motion.scale))
 }

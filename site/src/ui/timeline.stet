@@ -6,6 +6,7 @@ import shading { vec2 }
 import ../draw/chart { Chart }
 import ../rules/day { clock_text, last_tick, ticks_per_hour }
 import ../rules/playback { Heading }
+import ./camera
 import ./clock
 import ./device
 import ./game
@@ -23,7 +24,7 @@ task draw {
   loop {
     _ = await Window.next_frame()
     graphics.resize_to_display(canvas)
-    graph.draw(canvas, game.traffic, F32(clock.now.time))
+    graph.draw(canvas, game.traffic, F32(clock.now.time), camera.followed)
     @size = device.size_of(canvas)
   }
 }
@@ -46,7 +47,12 @@ pub view Timeline() {
       </div>
     </div>
     <div class="day">
-      <canvas id="chart" role="img" aria-label="Every ride of the day, by place and time" on.mount={@screen = element}></canvas>
+      <canvas
+        id="chart"
+        role="img"
+        aria-label="Every ride of the day, by place and time"
+        on.mount={@screen = element}
+      ></canvas>
       <span class="west">"west"</span>
       <span class="east">"east"</span>
       <input

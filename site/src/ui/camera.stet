@@ -1,0 +1,33 @@
+// What the map is looking at. It closes in on a parcel while that's being followed.
+import shading { Vec2, vec2 }
+import extra/gestures { Motion }
+import ../draw/layout { Viewport }
+import ./clock
+import ./game
+
+// This is the view that the player has chosen, which is returned to after a tour.
+var chosen = Viewport {}
+var focus = Vec2.zero()
+var closeness: F32 = 0
+
+pub live viewport = @chosen.closing_in(@focus, @closeness)
+
+// The position in the timetable of the parcel that's being followed.
+pub live followed = game.timetable.bookings.find_where(booking => booking == clock.followed)
+
+pub fn resize(size: Vec2) { @chosen.size = size }
+
+pub fn advance(seconds: F32) {
+  if clock.now.tour is some(tour) and @followed is some(trip) {
+    parcel = game.traffic.track(trip, F32(tour.steps_taken()), F32(clock.now.time))
+    @focus = @focus.mix(parcel, if @closeness == 0 { 1 } else { seconds * 4 })
+    @closeness = min(@closeness + seconds * 0.7, 1)
+  } else {
+    @closeness = max(@closeness - seconds * 1.5, 0)
+  }
+}
+
+pub fn move(motion: Motion) {
+  (pixel, shift) = (vec2(F32(motion.x), F32(motion.y)), vec2(F32(motion.dx), F32(motion.dy)))
+  @chosen.drag(pixel - shift, pixel, F32(motion.scale))
+}
