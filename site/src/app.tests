@@ -1,4 +1,4 @@
-import test_tabs { becomes_true, css, wait }
+import test_tabs { becomes_true, css, open_tab, wait }
 import ./looking { brightness, drag, hue, look, look_at_chart, open_page, redraw, show_time, spot }
 
 with test_tabs
@@ -177,4 +177,29 @@ test "clicking an acorn follows it, and the clock runs back while it's in the tu
   expect tab.texts(css("#clock")) == ["06:15"] and tab.is_visible("Stop following")
   tab.click("Tue")
   expect not tab.is_visible("Stop following")
+}
+
+test "a solved day is stamped, and each day's work outlasts a reload" {
+  tab = open_tab("/")
+  expect not tab.is_visible("Next day") and tab.count(css(".solved")) == 0
+  tab.click("Show an answer")
+
+  // Those are Elmstead's 18 and Cobnut's 14.
+  expect tab.texts(css("#praise")) == ["All on time! 32 acorns arrived before being sent."]
+  tab.click("Next day")
+  tab.type("Bygone Tunnel", "2")
+  tab.reload()
+  expect tab.texts(css("h2")) == ["Round and Round"] and tab.value("Bygone Tunnel") == "2"
+  expect tab.texts(css(".solved")) == ["Mon"]
+  tab.click(css(".solved"))
+  expect tab.texts(css("#on-time")) == ["64 of 64 on time"]
+}
+
+test "a dial stops at the hours that the other tunnels leave it" {
+  tab = open_tab("/")
+  expect tab.is_visible("This page needs WebGPU.")
+  tab.click("Thu")
+  tab.type("Erstwhile Tunnel", "7")
+  tab.type("Erstwhile Tunnel", "8")
+  expect tab.texts(css("output")) == ["−5 h", "−3 h"] and tab.value("Erstwhile Tunnel") == "3"
 }

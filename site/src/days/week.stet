@@ -1,4 +1,5 @@
 // There's a puzzle for each day. rules/country.stet says what the marks on their maps mean.
+import json { Json }
 import ../rules/puzzle { Puzzle }
 import ./friday
 import ./monday
@@ -15,6 +16,10 @@ pub table Weekday | label: Str {
   friday          | "Fri"
   saturday        | "Sat"
 }
+
+pub Weekday is Json
+
+pub fn Weekday.next(self) -> Weekday? { Weekday.all.get(Int(self) + 1) }
 
 pub fn puzzle_for(day: Weekday) -> Puzzle {
   match day {

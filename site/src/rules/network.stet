@@ -1,10 +1,12 @@
 // A railway, and the steps that it lets a parcel take.
+import json { Json }
 import ./day { last_tick, ticks_per_hour }
 import ./grid { Place }
 import ./stops { Atlas, Stop, place_of, stop_at, stop_count, tick_of }
 
 // A piece of track has a line in each direction, and takes one tick to run along.
 pub data Track { low: Place, high: Place } where low < high
+pub Track is Json
 
 pub fn Track.between(a: Place, b: Place) -> Track { Track { low: min(a, b), high: max(a, b) } }
 

@@ -1,4 +1,5 @@
 // What the player has built. Other modules can only change a Plan through these methods.
+import json { Json }
 import ./country { Country }
 import ./grid { Place }
 import ./network { Hours, Network, Track, Tunnel }
@@ -57,6 +58,7 @@ pub fn Plan.set_hours(edit self, bore: Size, wanted: Hours) {
 
 // A plan's tracks and hours alone, for saving it or for a puzzle to begin from.
 pub data Sketch { tracks: List<Track> = [], hours: List<Hours> = [] }
+pub Sketch is Json
 
 pub fn Plan.sketch(self) -> Sketch { Sketch { tracks: @tracks, hours: @hours } }
 

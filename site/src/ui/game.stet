@@ -3,35 +3,44 @@ import extra/undo { History }
 import ../days/week { Weekday }
 import ../draw/traffic { Traffic }
 import ../rules/network { Hours }
-import ../rules/plan { Plan }
+import ../rules/plan { Plan, Sketch }
 import ../rules/verdict
+import ./progress
 
-pub var today = Weekday.monday
-pub live puzzle = week.puzzle_for(@today)
-var built = week.puzzle_for(:monday).start
+pub var today = progress.last_day()
+
+// This is none on a first visit to the day.
+var built = progress.sketch_for(progress.last_day())
+pub var history = History<Sketch?>.new()
 
 // While a stroke is being drawn, the day is booked on this.
 var draft: Plan? = none
-pub var history = History<Plan>.new()
 
-pub live plan = @draft else @built
+pub live puzzle = week.puzzle_for(@today)
+live settled = @puzzle.start.rebuilt(@built else @puzzle.start.sketch())
+pub live plan = @draft else @settled
 pub live timetable = @puzzle.book(@plan)
 pub live traffic = Traffic(@plan, @timetable)
 pub live verdicts = verdict.judge(@timetable, @puzzle.orders.size)
+pub live is_solved = @timetable.refused.is_empty()
 
 pub fn open_day(day: Weekday) {
-  @today = day
-  (@built, @draft) = (@puzzle.start, none)
+  (@today, @built, @draft) = (day, progress.sketch_for(day), none)
   @history.clear()
+  save()
 }
 
 pub fn preview(changed: Plan) {
   if changed != @plan { @draft = changed }
 }
 
+pub fn drop_preview() { @draft = none }
+
 pub fn build(changed: Plan) {
-  @draft = none
-  @history.change(edit @built, it => it = copy changed)
+  drop_preview()
+  if changed == @settled { return }
+  @history.change(edit @built, it => it = changed.sketch())
+  save()
 }
 
 pub fn set_hours(tunnel: Size, hours: Hours) {
@@ -44,6 +53,14 @@ pub fn start_over() { build(@puzzle.start) }
 
 pub fn show_answer() { build(@plan.rebuilt(@puzzle.answer)) }
 
-pub fn go_back() { @history.undo(edit @built) }
+pub fn go_back() {
+  @history.undo(edit @built)
+  save()
+}
 
-pub fn go_forward() { @history.redo(edit @built) }
+pub fn go_forward() {
+  @history.redo(edit @built)
+  save()
+}
+
+fn save() { progress.save(@today, @plan.sketch(), @is_solved) }

@@ -2,6 +2,7 @@
 import widgets/tabs
 import ../days/week { Weekday }
 import ./game
+import ./progress
 
 pub view Header() {
   <header>
@@ -13,7 +14,9 @@ pub view Header() {
       selected={game.today}
       on.select={game.open_day(value)}
     >
-      view label(day) { {day.label} }
+      view label(day) {
+        <span class.solved={progress.is_solved(day)}>{day.label}</span>
+      }
     </tabs.Tabs>
   </header>
 }

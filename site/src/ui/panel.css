@@ -1,6 +1,7 @@
 .panel { margin: 0; grid-area: panel; display: flex; flex-direction: column; gap: 0.9rem; padding: 0.3rem 1rem; overflow-y: auto; }
 h2 { font-size: 1.5rem; }
-hgroup p { margin: 0.2rem 0 0; font-size: 0.93em; line-height: 1.4; }
+hgroup { display: grid; }
+hgroup p { grid-area: 2 / 1; min-height: 5.2em; margin: 0.2rem 0 0; font-size: 0.93em; line-height: 1.4; }
 
 h3 { display: flex; justify-content: space-between; margin: 0 0 0.35rem; font-size: 0.85em; color: var(--cream); }
 h3 span { font-weight: 400; color: var(--muted-foreground); }
@@ -16,3 +17,21 @@ li p { grid-column: 1 / -1; margin: 0; font-size: 0.86em; color: var(--muted-for
 li b { color: var(--cream); }
 li .trouble { font-style: italic; color: #ffab9a; }
 .tally { display: flex; align-items: center; gap: 0.2em; font-variant-numeric: tabular-nums; }
+
+.stamp {
+  grid-area: 2 / 1;
+  display: flex;
+  align-items: center;
+  gap: 0.6em;
+  padding: 0 0.8em;
+  border: 1px solid #7fae45;
+  border-radius: 0.4rem;
+  font-size: 0.93em;
+  line-height: 1.3;
+  background: #22381f;
+  animation: stamp 0.3s ease-out;
+}
+
+.stamp b { display: block; font: italic 1.4em var(--font-heading); color: #d3f78f; }
+.stamp button { flex: none; }
+@keyframes stamp { from { opacity: 0; scale: 1.08; } }

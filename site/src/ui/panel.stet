@@ -13,6 +13,7 @@ pub view Panel() {
     <hgroup>
       <h2>{game.puzzle.title}</h2>
       <p>{game.puzzle.story}</p>
+      if game.is_solved { <Stamp/> }
     </hgroup>
     <section>
       <h3>
@@ -43,13 +44,26 @@ pub view Panel() {
   </tabs.Panel>
 }
 
+// This covers the story, so that nothing moves under the pointer when it appears.
+view Stamp() {
+  live early = game.timetable.bookings.count(booking => booking.arrival() < booking.parcel.sent)
+
+  <div class="stamp">
+    <span id="praise" role="status">
+      <b>"All on time! "</b>"{@early.with_noun("acorn", "acorns")} arrived before being sent."
+    </span>
+    if game.today.next() is some(tomorrow) {
+      <button class="primary" on.click={game.open_day(tomorrow)}>"Next day"</button>
+    }
+  </div>
+}
+
 view TunnelDial(index: Size, name: Str, hours: Int) {
   <label class="dial" style.color={colors.tunnels[index]}>
     <span>{name}</span>
     <input
       type="range"
       aria-label="{name} Tunnel"
-      style.accent-color={colors.tunnels[index]}
       min="0"
       max={game.plan.budget.hours}
       value={hours}

@@ -71,5 +71,13 @@ pub fn leave() { @hover = none }
 pub fn turn_wheel(event: PointerEvent) { camera.move(gestures.wheel(event, always_zooms: true)) }
 
 fn abandon_stroke() {
-  if @drawing.take() is some(line) { game.preview(line.before) }
+  @drawing = none
+  game.drop_preview()
+}
+
+// The keyboard or another finger can change the day in the middle of a stroke.
+task end_stale_stroke {
+  restart on game.puzzle
+
+  abandon_stroke()
 }
