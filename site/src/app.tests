@@ -203,3 +203,14 @@ test "a dial stops at the hours that the other tunnels leave it" {
   tab.type("Erstwhile Tunnel", "8")
   expect tab.texts(css("output")) == ["−5 h", "−3 h"] and tab.value("Erstwhile Tunnel") == "3"
 }
+
+test "Sunday has one country after another, and remembers which is open" {
+  set_time_limit(120s)
+  tab = open_tab("/")
+  tab.click("Sun")
+  tab.click("Show an answer")
+  expect tab.texts(css(".solved")) == ["Sun"]
+  tab.click("Another country")
+  tab.reload()
+  expect tab.texts(css("h2")) == ["Sunday Special No. 2"] and tab.count(css(".solved")) == 0
+}

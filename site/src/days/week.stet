@@ -4,6 +4,7 @@ import ../rules/puzzle { Puzzle }
 import ./friday
 import ./monday
 import ./saturday
+import ./sunday
 import ./thursday
 import ./tuesday
 import ./wednesday
@@ -15,13 +16,15 @@ pub table Weekday | label: Str {
   thursday        | "Thu"
   friday          | "Fri"
   saturday        | "Sat"
+  sunday          | "Sun"
 }
 
 pub Weekday is Json
 
 pub fn Weekday.next(self) -> Weekday? { Weekday.all.get(Int(self) + 1) }
 
-pub fn puzzle_for(day: Weekday) -> Puzzle {
+// Only Sunday's depends on the seed.
+pub fn puzzle_for(day: Weekday, seed: u32 = 0) -> Puzzle {
   match day {
     :monday => monday.new()
     :tuesday => tuesday.new()
@@ -29,5 +32,6 @@ pub fn puzzle_for(day: Weekday) -> Puzzle {
     :thursday => thursday.new()
     :friday => friday.new()
     :saturday => saturday.new()
+    :sunday => sunday.new(seed)
   }
 }

@@ -5,9 +5,10 @@ import ../draw/traffic { Traffic }
 import ../rules/network { Hours }
 import ../rules/plan { Plan, Sketch }
 import ../rules/verdict
-import ./progress
+import ./progress { Work }
 
 pub var today = progress.last_day()
+var seed = progress.seed_for(progress.last_day())
 
 // This is none on a first visit to the day.
 var built = progress.sketch_for(progress.last_day())
@@ -16,7 +17,7 @@ pub var history = History<Sketch?>.new()
 // While a stroke is being drawn, the day is booked on this.
 var draft: Plan? = none
 
-pub live puzzle = week.puzzle_for(@today)
+pub live puzzle = week.puzzle_for(@today, @seed)
 live settled = @puzzle.start.rebuilt(@built else @puzzle.start.sketch())
 pub live plan = @draft else @settled
 pub live timetable = @puzzle.book(@plan)
@@ -24,8 +25,12 @@ pub live traffic = Traffic(@plan, @timetable)
 pub live verdicts = verdict.judge(@timetable, @puzzle.orders.size)
 pub live is_solved = @timetable.refused.is_empty()
 
-pub fn open_day(day: Weekday) {
-  (@today, @built, @draft) = (day, progress.sketch_for(day), none)
+pub fn open_day(day: Weekday) { begin(day, progress.seed_for(day), progress.sketch_for(day)) }
+
+pub fn open_another_sunday() { begin(:sunday, @seed +% 1, none) }
+
+fn begin(day: Weekday, number: u32, sketch: Sketch?) {
+  (@today, @seed, @built, @draft) = (day, number, sketch, none)
   @history.clear()
   save()
 }
@@ -63,4 +68,6 @@ pub fn go_forward() {
   save()
 }
 
-fn save() { progress.save(@today, @plan.sketch(), @is_solved) }
+fn save() {
+  progress.save(@today, Work { sketch: @plan.sketch(), is_solved: @is_solved, seed: @seed })
+}

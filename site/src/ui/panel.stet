@@ -15,6 +15,9 @@ pub view Panel() {
       <p>{game.puzzle.story}</p>
       if game.is_solved { <Stamp/> }
     </hgroup>
+    if game.today == :sunday {
+      <button on.click={game.open_another_sunday()}>"Another country"</button>
+    }
     <section>
       <h3>
         "Track"

@@ -4,8 +4,8 @@ import storage
 import ../days/week { Weekday }
 import ../rules/plan { Sketch }
 
-data Work { sketch: Sketch, is_solved: Bool }
-Work is Json
+pub data Work { sketch: Sketch, is_solved: Bool, seed: u32 = 0 }
+pub Work is Json
 
 // `work` is kept under each day's name.
 data Progress { today: Weekday = :monday, work: Map<Text, Work> = Map() }
@@ -17,11 +17,13 @@ pub fn last_day() -> Weekday { @saved.value.today }
 
 pub fn sketch_for(day: Weekday) -> Sketch? { @saved.value.work.get(day.name)?.sketch }
 
+pub fn seed_for(day: Weekday) -> u32 { @saved.value.work.get(day.name)?.seed else 0 }
+
 pub fn is_solved(day: Weekday) -> Bool { @saved.value.work.get(day.name)?.is_solved == true }
 
-pub fn save(day: Weekday, sketch: Sketch, solved: Bool) {
+pub fn save(day: Weekday, work: Work) {
   @saved.change(it => {
     it.today = day
-    it.work[day.name] = Work { sketch, is_solved: solved }
+    it.work[day.name] = copy work
   })
 }
