@@ -214,3 +214,15 @@ test "Sunday has one country after another, and remembers which is open" {
   tab.reload()
   expect tab.texts(css("h2")) == ["Sunday Special No. 2"] and tab.count(css(".solved")) == 0
 }
+
+test "a bridge shows before it has track, a shut tunnel is dark, and a lost GPU is replaced" {
+  set_time_limit(120s)
+  tab = open_page()
+  tab.click("Sat")
+  tab.lose_gpu(missing_for: 1s)
+  wait(2100ms)
+  show_time(tab, 12)
+  expect hue(look(tab, spot(10, 10, east: 0.5))) is :yellow | :red
+  expect hue(look(tab, spot(10, 11))) == :blue
+  expect brightness(look(tab, spot(7, 11, east: 0.2, south: -0.5))) < 30
+}

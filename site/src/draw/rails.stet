@@ -1,6 +1,6 @@
-// The look of the tracks, and of the round yards where they end.
-import shading { Quad, Rgb, Rgba, Vec2, abs, fract, noise, sin, srgb }
-import ./paint { Brush }
+// The look of the tracks, of the round yards where they end, and of the bridges that carry them.
+import shading { Quad, Rgb, Rgba, Vec2, abs, fract, noise, sin, srgb, vec2 }
+import ./paint { Brush, block }
 import ./railway { Bend, line_offset }
 
 const verge: Rgb = srgb(0xb3a57c)
@@ -48,5 +48,22 @@ pub fn yard_color(fresh: Brush, from_center: Vec2) -> Rgba {
     cobbles * (0.8 + sin(distance * 60) * 0.1 + noise(from_center * 22) * 0.25),
   )
 
+  brush.color
+}
+
+// One place's length of a wooden bridge, which runs from west to east.
+pub fn deck_color(fresh: Brush, from_center: Vec2) -> Rgba {
+  var brush = fresh
+  (along, aside) = (from_center.x, abs(from_center.y))
+  brush.paint(block(from_center, vec2(0, 0.3), vec2(0.5, 0.3)), planks * 0.1, 0.4)
+  brush.paint(
+    block(from_center, Vec2.zero(), vec2(1, 0.42)),
+    planks * (1.3 + fract(along * 7) * 1.1),
+  )
+  brush.paint(block(vec2(along, aside), vec2(0, 0.41), vec2(1, 0.03)), planks * 0.6)
+  brush.paint(
+    block(vec2(fract(along * 2) / 2, aside), vec2(0.25, 0.41), vec2(0.05, 0.06)),
+    planks * 3,
+  )
   brush.color
 }

@@ -25,15 +25,17 @@ pub type Scene {
   patches: gpu.Buffer<Patch>,
   bends: gpu.Buffer<Bend>,
   yards: gpu.Buffer<Vec2>,
+  decks: gpu.Buffer<Vec2>,
   props: gpu.Buffer<Prop>,
 }
 
 pub fn Scene.new(plan: Plan) -> Scene {
-  shape = Railway(plan)
+  (shape, patches) = (Railway(plan), ground.patches(plan.country))
   Scene {
-    patches: gpu.Buffer.of(ground.patches(plan.country)),
+    patches: gpu.Buffer.of(patches),
     bends: gpu.Buffer.of(shape.bends()),
     yards: gpu.Buffer.of(plan.country.sites().map(center_of)),
+    decks: gpu.Buffer.of(patches.filter(patch => patch.land == :bridge).map(patch => patch.at)),
     props: gpu.Buffer.of(props.arrange(plan.country, plan.network().tunnels, shape.busy_points())),
   }
 }
@@ -79,6 +81,13 @@ fn Shot.brush(self, pixel: g.Fragment, lighting: g.Texture) -> Brush {
 }
 
 fn Scene.draw_tracks(self, edit pass: g.RenderPass, shot: Shot, lighting: g.Texture) {
+  pass.draw_quads(
+    @decks,
+    :premultiplied,
+    deck => Quad.square(deck, 1.05),
+    (pixel, deck) => rails.deck_color(shot.brush(pixel, lighting), pixel.position_2d() - deck),
+  )
+
   for layer in Layer.all {
     pass.draw_quads(
       @bends,
