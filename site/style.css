@@ -21,3 +21,5 @@ main > header { grid-area: header; display: flex; align-items: center; gap: 0.3r
 h1, h2 { margin: 0; font-family: var(--font-heading); font-weight: 400; color: var(--cream); }
 h1 { font-size: 1.45rem; font-style: italic; white-space: nowrap; }
 .solved::after { content: " ✓"; color: #b6f24a; }
+main > header > .end { margin-left: auto; }
+dialog.roomy { width: min(52rem, 94vw); max-width: none; }

@@ -226,3 +226,16 @@ test "a bridge shows before it has track, a shut tunnel is dark, and a lost GPU 
   expect hue(look(tab, spot(10, 11))) == :blue
   expect brightness(look(tab, spot(7, 11, east: 0.2, south: -0.5))) < 30
 }
+
+test "the ledger lists each parcel, and can follow one" {
+  tab = open_tab("/")
+  tab.click("Ledger")
+  expect tab.texts(css("td"))[..7]
+    == ["Elmstead → Fernhill", "05:00", "04:00", "03:30", "2 h 45 min", "1", "Follow"]
+  expect tab.texts(css("td"))[21..25] == ["Cobnut → Dimmock", "08:00", "06:00", "refused"]
+
+  // One of Elmstead's has the tunnel at 07:15, so Ashby's first is held back for a tick.
+  tab.click("Follow the 03:00 Ashby → Birchley")
+  expect tab.texts(css("article li"))[..3]
+    == ["03:00 Sent from Ashby", "03:00 Waits at Ashby", "07:30 Goes into Bygone Tunnel"]
+}

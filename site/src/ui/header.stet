@@ -1,10 +1,14 @@
 // The title, and a tab for each day of the week.
+import icons { Icon }
 import widgets/tabs
 import ../days/week { Weekday }
 import ./game
+import ./ledger { Ledger }
 import ./progress
 
 pub view Header() {
+  var is_ledger_open = false
+
   <header>
     <h1>"The Branch Line to Yesterday"</h1>
     <tabs.Tabs
@@ -18,5 +22,11 @@ pub view Header() {
         <span class.solved={progress.is_solved(day)}>{day.label}</span>
       }
     </tabs.Tabs>
+    <div class="end">
+      <button class="ghost" on.click={@is_ledger_open = true}>
+        <Icon name={icons.scroll_text}/>"Ledger"
+      </button>
+    </div>
+    if @is_ledger_open { <Ledger on.close={@is_ledger_open = false}/> }
   </header>
 }
