@@ -21,5 +21,16 @@ main > header { grid-area: header; display: flex; align-items: center; gap: 0.3r
 h1, h2 { margin: 0; font-family: var(--font-heading); font-weight: 400; color: var(--cream); }
 h1 { font-size: 1.45rem; font-style: italic; white-space: nowrap; }
 .solved::after { content: " ✓"; color: #b6f24a; }
-main > header > .end { margin-left: auto; }
+main > header > .end { display: flex; margin-left: auto; }
 dialog.roomy { width: min(52rem, 94vw); max-width: none; }
+.advice li { margin-bottom: 0.5em; }
+
+@media (max-width: 860px) {
+  h1 { font-size: 1.15rem; }
+}
+
+@media (max-width: 860px) and (orientation: portrait), (max-width: 720px) {
+  main { grid-template: "header" auto "map" min(75vw, 70dvh) "timeline" auto "panel" 1fr / minmax(0, 1fr); height: auto; min-height: 100dvh; }
+  main > header { flex-wrap: wrap; gap: 0; }
+  [role=tablist] { order: 1; width: 100%; }
+}

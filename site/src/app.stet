@@ -3,12 +3,13 @@
 import widgets/toasts
 import widgets/tooltips
 import ./ui/header { Header }
+import ./ui/keys
 import ./ui/map { MapView }
 import ./ui/panel { Panel }
 import ./ui/timeline { Timeline }
 
 view Page() {
-  <main class="dark">
+  <main class="dark" on.keydown={keys.press(event)}>
     <Header/>
     <MapView/>
     <Timeline/>

@@ -239,3 +239,28 @@ test "the ledger lists each parcel, and can follow one" {
   expect tab.texts(css("article li"))[..3]
     == ["03:00 Sent from Ashby", "03:00 Waits at Ashby", "07:30 Goes into Bygone Tunnel"]
 }
+
+test "the keys step the clock and undo a change" {
+  tab = open_tab("/")
+  tab.type("Time of day", "605")
+  tab.click("Show an answer")
+  tab.press(".")
+  expect tab.texts(css("#clock")) == ["10:15"]
+  tab.press(",")
+  tab.press(",")
+  expect tab.texts(css("#clock")) == ["09:45"]
+  tab.press("ctrl+z")
+  expect tab.texts(css("#on-time")) == ["50 of 64 on time"]
+}
+
+test "the page fits a phone" {
+  tab = open_tab("/")
+  tab.resize(390, 800)
+  expect not tab.overflows_horizontally(css("html"))
+  expect tab.bounding_box(css("#map")).width == 390.0
+}
+
+test "no run of random clicks makes the page panic" {
+  set_time_limit(120s)
+  open_tab("/").run_random_steps(60)
+}

@@ -1,7 +1,7 @@
 .panel { margin: 0; grid-area: panel; display: flex; flex-direction: column; gap: 0.9rem; padding: 0.3rem 1rem; overflow-y: auto; }
 h2 { font-size: 1.5rem; }
-hgroup { display: grid; }
-hgroup p { grid-area: 2 / 1; min-height: 5.2em; margin: 0.2rem 0 0; font-size: 0.93em; line-height: 1.4; }
+hgroup { display: grid; gap: 0.3rem; }
+hgroup p { grid-area: 2 / 1; min-height: 5.2em; margin: 0; font-size: 0.93em; line-height: 1.4; }
 
 h3 { display: flex; justify-content: space-between; margin: 0 0 0.35rem; font-size: 0.85em; color: var(--cream); }
 h3 span { font-weight: 400; color: var(--muted-foreground); }
@@ -17,6 +17,7 @@ li p { grid-column: 1 / -1; margin: 0; font-size: 0.86em; color: var(--muted-for
 li b { color: var(--cream); }
 li .trouble { font-style: italic; color: #ffab9a; }
 .tally { display: flex; align-items: center; gap: 0.2em; font-variant-numeric: tabular-nums; }
+.hint { margin: auto 0 0; font-size: 0.82em; color: var(--muted-foreground); }
 
 .stamp {
   grid-area: 2 / 1;

@@ -44,6 +44,7 @@ pub view Panel() {
         }
       </ul>
     </section>
+    <p class="hint">"Click an acorn to ride with it. Drag the chart to scrub."</p>
   </tabs.Panel>
 }
 

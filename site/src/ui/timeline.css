@@ -15,3 +15,9 @@ input { position: absolute; inset: 0; width: 100%; height: 100%; margin: 0; opac
 input::-webkit-slider-thumb { appearance: none; width: 2px; border: 0; }
 input::-moz-range-thumb { width: 2px; border: 0; }
 .day:has(:focus-visible) canvas { outline: 2px solid var(--primary); }
+
+@media (max-width: 560px) {
+  footer { flex-direction: column-reverse; padding: 0.4rem 1rem; }
+  .controls { display: flex; justify-content: space-between; align-items: center; }
+  time { font-size: 2rem; }
+}
