@@ -20,6 +20,7 @@ main {
 main > header { grid-area: header; display: flex; align-items: center; gap: 0.3rem 1.5rem; padding: 0.4rem 1rem; }
 h1, h2 { margin: 0; font-family: var(--font-heading); font-weight: 400; color: var(--cream); }
 h1 { font-size: 1.45rem; font-style: italic; white-space: nowrap; }
+h2 { font-size: 1.5rem; }
 .solved::after { content: " ✓"; color: #b6f24a; }
 main > header > .end { display: flex; margin-left: auto; }
 dialog.roomy { width: min(52rem, 94vw); max-width: none; }

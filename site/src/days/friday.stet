@@ -12,11 +12,11 @@ pub fn new() -> Puzzle {
     ~ . . . . . . . ~ ~ ~ ~ . . . . . . . ~
      ~ . . . . . . ~ ~ ~ ~ ~ ~ . . . . . . ~
     ~ . . . z . ~ ~ ~ ~ ~ ~ ~ ~ . . 2 . . ~
-     ~ T . . . ~ ~ . . T . . . ~ ~ . . . ~ ~
+     ~ ~ . . . ~ ~ . . T . . . ~ ~ . . . ~ ~
     ~ ~ ~ ~ ~ ~ . . . . . . . . ~ ~ ~ ~ ~ ~
      ~ ~ ~ ~ . . . . . . C . . . . ~ ~ ~ ~ ~
-    ~ ^ ~ ~ T . 3 . . . . . . . . . ~ ~ T ~
-     ~ ~ ~ ~ . . . . . . . . . y . T ~ ~ ~ ~
+    ~ ^ ~ ~ . . 3 . . . . . . . . . ~ ~ ^ ~
+     ~ ~ ~ ~ . . . . . . . . . y . . ~ ~ ~ ~
     ~ ~ ~ ~ ~ ~ ~ ~ ~ ~ ~ ~ ~ ~ ~ ~ ~ ~ ~ ~
     """)
   built = map.tracks_along("A 1; x B")

@@ -48,13 +48,13 @@ fn all_lines() -> List<Line> {
 
 pub view Ledger(on.close) {
   live columns = [
-    data_table.column("route", "Route", filter: true),
-    data_table.column("sent", "Sent"),
-    data_table.column("due", "Due"),
-    data_table.column("arrives", "Arrives"),
-    data_table.column("ride", "Ride"),
-    data_table.column("tunnels", "Tunnels"),
-    data_table.actions_column("Follow", width: 80),
+    data_table.column("route", "Route", filter: true, width: 200),
+    data_table.column("sent", "Sent", width: 85),
+    data_table.column("due", "Due", width: 85),
+    data_table.column("arrives", "Arrives", width: 95),
+    data_table.column("ride", "Ride", width: 115),
+    data_table.column("tunnels", "Tunnels", width: 100),
+    data_table.actions_column("Follow", width: 90),
   ]
   live table = data_table.table(
     all_lines(),

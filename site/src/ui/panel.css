@@ -1,7 +1,6 @@
 .panel { margin: 0; grid-area: panel; display: flex; flex-direction: column; gap: 0.9rem; padding: 0.3rem 1rem; overflow-y: auto; }
-h2 { font-size: 1.5rem; }
 hgroup { display: grid; gap: 0.3rem; }
-hgroup p { grid-area: 2 / 1; min-height: 5.2em; margin: 0; font-size: 0.93em; line-height: 1.4; }
+hgroup p { grid-area: 2 / 1; min-height: 5.8em; margin: 0; font-size: 0.93em; line-height: 1.4; }
 
 h3 { display: flex; justify-content: space-between; margin: 0 0 0.35rem; font-size: 0.85em; color: var(--cream); }
 h3 span { font-weight: 400; color: var(--muted-foreground); }
@@ -34,5 +33,5 @@ li .trouble { font-style: italic; color: #ffab9a; }
 }
 
 .stamp b { display: block; font: italic 1.4em var(--font-heading); color: #d3f78f; }
-.stamp button { flex: none; }
+.stamp button { flex: none; margin-left: auto; }
 @keyframes stamp { from { opacity: 0; scale: 1.08; } }
