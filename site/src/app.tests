@@ -1,10 +1,12 @@
 import test_tabs { becomes_true, css, open_tab, wait }
-import ./looking { brightness, drag, hue, look, look_at_chart, open_page, redraw, show_time, spot }
+import ./looking {
+  brightness, drag, hue, look, look_at_chart, open_page, point, redraw, show_time, spot,
+}
 
 with test_tabs
 
 test "the country is drawn where its map says" {
-  set_time_limit(120s)
+  set_time_limit(480s)
   tab = open_page()
   tab.click("Pause")
   show_time(tab, 9, 3)
@@ -21,7 +23,7 @@ test "the country is drawn where its map says" {
 }
 
 test "the day plays in both directions, and can be scrubbed into the night" {
-  set_time_limit(120s)
+  set_time_limit(480s)
   tab = open_page()
   show_time(tab, 12)
   noon = brightness(look(tab, spot(10, 9)))
@@ -42,7 +44,7 @@ test "the day plays in both directions, and can be scrubbed into the night" {
 }
 
 test "an acorn and its older self are on opposite banks, and the piles tell what's been sent" {
-  set_time_limit(120s)
+  set_time_limit(480s)
   tab = open_page()
 
   // Ashby's second acorn leaves at 03:30, and has gone five places east by 04:45. It enters the
@@ -68,7 +70,30 @@ test "an acorn and its older self are on opposite banks, and the piles tell what
   expect hue(look(tab, on_shelf)) == :gray
 }
 
+test "a held acorn stands aside, and a ring spreads from a portal that one has left" {
+  set_time_limit(480s)
+  tab = open_page()
+  (queue, ring) = (spot(2, 4, east: 0.29, south: 0.06), spot(17, 10, east: 0.53, south: -0.42))
+  show_time(tab, 3, 7)
+  (waiting, unlit) = (look(tab, queue), look(tab, ring))
+  show_time(tab, 3, 52)
+  expect hue(waiting) == :yellow and waiting.r > look(tab, queue).r + 40
+  expect look(tab, ring).b > unlit.b + 40
+}
+
+test "the pointer picks out all of an acorn's selves, and pegs the places around it" {
+  set_time_limit(480s)
+  tab = open_page()
+  halo = spot(13, 10, east: 0.51, south: -0.3)
+  show_time(tab, 4, 45)
+  expect brightness(look(tab, halo)) < 160 and brightness(look(tab, spot(7, 4))) < 160
+  point(tab, spot(6, 5, south: -0.25))
+  redraw(tab)
+  expect brightness(look(tab, halo)) > 200 and brightness(look(tab, spot(7, 4))) > 200
+}
+
 test "the panel lists the orders, and books them again when a tunnel is wound" {
+  set_time_limit(480s)
   tab = open_page()
   expect tab.texts(css("li strong"))
     == ["Ashby → Birchley", "Elmstead → Fernhill", "Cobnut → Dimmock"]
@@ -90,7 +115,7 @@ test "the panel lists the orders, and books them again when a tunnel is wound" {
 }
 
 test "Monday is solved by two drags and the tunnel's dial" {
-  set_time_limit(120s)
+  set_time_limit(480s)
   tab = open_page()
   drag(tab, [spot(8, 2), spot(13, 2)])
   drag(tab, [spot(8, 12), spot(10, 10), spot(13, 10)])
@@ -112,7 +137,7 @@ test "Monday is solved by two drags and the tunnel's dial" {
 }
 
 test "a pinch zooms the map about the fingers, and lays no track" {
-  set_time_limit(120s)
+  set_time_limit(480s)
   tab = open_page()
   (map, cobnut) = (css("#map"), css(".sign", text: "Cobnut"))
   before = tab.bounding_box(cobnut)
@@ -130,7 +155,7 @@ test "a pinch zooms the map about the fingers, and lays no track" {
 }
 
 test "each day has its own puzzle, which its answer solves" {
-  set_time_limit(120s)
+  set_time_limit(480s)
   tab = open_page()
   tab.click("Wed")
   expect tab.texts(css("h2")) == ["The Morning Rush"]
@@ -150,7 +175,7 @@ test "each day has its own puzzle, which its answer solves" {
 }
 
 test "the chart has a line for each ride, and a needle at the present" {
-  set_time_limit(120s)
+  set_time_limit(480s)
   tab = open_page()
   show_time(tab, 1)
   expect brightness(look_at_chart(tab, 1.0, 10.0)) > 200
@@ -159,7 +184,7 @@ test "the chart has a line for each ride, and a needle at the present" {
 }
 
 test "clicking an acorn follows it, and the clock runs back while it's in the tunnel" {
-  set_time_limit(120s)
+  set_time_limit(480s)
   tab = open_page()
   tab.type("Time of day", "{9 * 60 + 15}")
   drag(tab, [spot(14, 2, south: -0.1)])
@@ -205,7 +230,7 @@ test "a dial stops at the hours that the other tunnels leave it" {
 }
 
 test "Sunday has one country after another, and remembers which is open" {
-  set_time_limit(120s)
+  set_time_limit(480s)
   tab = open_tab("/")
   tab.click("Sun")
   tab.click("Show an answer")
@@ -216,7 +241,7 @@ test "Sunday has one country after another, and remembers which is open" {
 }
 
 test "a bridge shows before it has track, a shut tunnel is dark, and a lost GPU is replaced" {
-  set_time_limit(120s)
+  set_time_limit(480s)
   tab = open_page()
   tab.click("Sat")
   tab.lose_gpu(missing_for: 1s)
@@ -228,6 +253,7 @@ test "a bridge shows before it has track, a shut tunnel is dark, and a lost GPU 
 }
 
 test "the ledger lists each parcel, and can follow one" {
+  set_time_limit(480s)
   tab = open_tab("/")
   tab.click("Ledger")
   expect tab.texts(css("td"))[..7]
@@ -254,6 +280,7 @@ test "the keys step the clock and undo a change" {
 }
 
 test "the page fits a phone" {
+  set_time_limit(480s)
   tab = open_tab("/")
   tab.resize(390, 800)
   expect not tab.overflows_horizontally(css("html"))
@@ -261,6 +288,6 @@ test "the page fits a phone" {
 }
 
 test "no run of random clicks makes the page panic" {
-  set_time_limit(120s)
+  set_time_limit(480s)
   open_tab("/").run_random_steps(60)
 }

@@ -40,7 +40,7 @@ pub fn is_wait(from: Stop, to: Stop) -> Bool { place_of(from) == place_of(to) }
 pub fn is_passage(from: Stop, to: Stop) -> Bool { tick_of(to) < tick_of(from) }
 
 pub spec fn takes_room(ride: [Stop], from: Stop, to: Stop) -> Bool {
-  not is_wait(from, to) and any i in 1..ride.size { ride[i - 1] == from and ride[i] == to }
+  place_of(from) != place_of(to) and any i in 1..ride.size { ride[i - 1] == from and ride[i] == to }
 }
 
 pub spec fn is_booked(bookings: [Booking], from: Stop, to: Stop) -> Bool {
