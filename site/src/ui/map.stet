@@ -68,7 +68,7 @@ pub view MapView() {
 
 view Signs() {
   for village in game.plan.country.villages key village.place {
-    <Sign at={center_of(village.place) - vec2(0, 1.72)} color="#f6ead0">{village.name}</Sign>
+    <Sign at={center_of(village.place) - vec2(0, 1.4)} color="#f6ead0">{village.name}</Sign>
   }
 
   for i, tunnel in game.timetable.network.tunnels key i {
