@@ -58,8 +58,8 @@ pub fn shortest_path(atlas: Atlas, start: Stop, is_goal: pure fn(Stop) -> Bool) 
   notes.depth[start] = 0
   var frontier: List<Stop> = [start], level: Size = 0
   while not frontier.is_empty() {
-    invariant leads_back(atlas, start, notes) and is_explored(atlas, notes, level)
-    invariant is_frontier(notes, frontier, level)
+    // Everything nearer than the frontier has been explored, and none of it was a goal.
+    invariant is_explored(atlas, notes, level) and is_frontier(notes, frontier, level)
     invariant every stop in 0..stop_count {
       if 0 <= notes.depth[stop] < level { not is_goal(stop) }
     }
@@ -110,20 +110,12 @@ fn spread(
 
   var found = List<Stop>()
   for i, stop in frontier {
-    invariant leads_back(atlas, start, notes) and is_frontier(notes, found, level + 1)
-    invariant only_adds(old notes, notes, level + 1)
-    invariant every done in frontier[..i] {
-      every next in atlas[done] { notes.depth[next] != unseen }
-    }
-
-    for j, next in atlas[stop] {
+    for next in atlas[stop] {
       invariant leads_back(atlas, start, notes) and is_frontier(notes, found, level + 1)
       invariant only_adds(old notes, notes, level + 1)
       invariant every done in frontier[..i] {
         every seen in atlas[done] { notes.depth[seen] != unseen }
       }
-
-      invariant every seen in atlas[stop][..j] { notes.depth[seen] != unseen }
 
       if notes.depth[next] != unseen { continue }
       notes.depth[next] = level + 1
@@ -151,7 +143,6 @@ fn trace_back(atlas: Atlas, start: Stop, notes: Notes, goal: Stop) -> List<Stop>
   steps = notes.depth[goal]
   var path = List.filled(steps + 1, goal)
   for i in reverse 0..steps {
-    invariant path.size == steps + 1 and path[steps] == goal
     invariant every k in i..=steps { notes.depth[path[k]] == k }
     invariant every k in i + 1..=steps { atlas[path[k - 1]].has(path[k]) }
 

@@ -112,7 +112,6 @@ pub fn Timetable.new(network: Network, parcels: [Parcel]) -> Timetable {
   queue = parcels.sorted_by(parcel => parcel.due)
   var timetable = Timetable { network, unbooked: network.atlas() }
   for i, next in queue {
-    invariant timetable.network == network
     invariant every parcel: Parcel {
       timetable.times_listed(parcel) == queue[..i].count(other => other == parcel)
     }
@@ -147,13 +146,6 @@ fn reserve(edit atlas: Atlas, ride: [Stop]) {
   }
 
   for i in 1..ride.size {
-    invariant every from: Stop {
-      every to: Stop {
-        is_taken = not is_wait(from, to) and any j in 1..i { ride[j - 1] == from and ride[j] == to }
-        atlas[from].has(to) == ((old atlas)[from].has(to) and not is_taken)
-      }
-    }
-
     if not is_wait(ride[i - 1], ride[i]) { atlas[ride[i - 1]].retain(next => next != ride[i]) }
   }
 }
