@@ -236,6 +236,48 @@ test "a solved day is stamped, and each day's work outlasts a reload" {
   expect tab.texts(css("#on-time")) == ["64 of 64 on time"]
 }
 
+// The tally, the reasons, the days that are ticked and every row of the ledger, which draws only
+// those that have been scrolled to.
+fn outcome(tab: test_tabs.BrowserTab) -> List<Text> {
+  panel = tab.texts(css("#on-time, .tally, .trouble, .solved"))
+  tab.click("Ledger")
+  var rows = List<Text>()
+  for _ in 0..12 {
+    rows += tab.texts(css("tbody tr")).filter(row => row.contains("→") and not rows.has(row))
+    tab.scroll_by(css("dialog table"), 0.0, 350.0)
+    wait(50ms)
+  }
+
+  tab.click("Close")
+  expect rows.size == 86
+  panel + rows
+}
+
+test "a piece that's lifted and drawn back, from either end, leaves the day as it was" {
+  set_time_limit(480s)
+  tab = open_page()
+  tab.click("Sat")
+  tab.click("Show an answer")
+  tab.type("Yore Tunnel", "4")
+  tab.type("Bygone Tunnel", "6")
+  before = outcome(tab)
+  for (from, to) in [(15, 16), (16, 15)] {
+    tab.click("Lift")
+    drag(tab, [spot(15, 4, east: 0.45), spot(15, 4, east: 0.6)])
+    expect tab.texts(css("#rail-left")) == ["5 of 52 to spare"]
+    tab.click("Lay")
+    drag(tab, [spot(from, 4), spot(to, 4)])
+    expect tab.texts(css("#rail-left")) == ["4 of 52 to spare"]
+    expect outcome(tab) == before
+  }
+
+  tab.click("Undo")
+  tab.click("Redo")
+  expect outcome(tab) == before
+  tab.reload()
+  expect outcome(tab) == before
+}
+
 test "a dial stops at the hours that the other tunnels leave it" {
   tab = open_tab("/")
   expect tab.is_visible("This page needs WebGPU.")

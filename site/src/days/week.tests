@@ -1,3 +1,8 @@
+import random
+import ../rules/network { Hours, Track }
+import ../rules/plan { Sketch }
+import ../rules/timetable { Booking, Parcel }
+
 test "each puzzle begins unsolved, and its answer solves it within the budget" {
   puzzle = puzzle_for(Weekday.all[each(0..Weekday.all.size)])
   expect not puzzle.book(puzzle.start).refused.is_empty()
@@ -26,5 +31,45 @@ test "on Wednesday, too many hours are as bad as too few" {
   for hours in 0..=plan.budget.hours {
     plan.set_hours(0, hours)
     expect puzzle.book(plan).refused.is_empty() == (12 <= hours <= 13)
+  }
+}
+
+// ## The same railway, built in another order
+
+// The rides and the refusals, once these pieces have been laid one after another.
+fn day_of(puzzle: Puzzle, tracks: [Track], hours: [Hours]) -> (List<Booking>, List<Parcel>) {
+  timetable = puzzle.book(puzzle.start.rebuilt(Sketch { tracks, hours }))
+  (timetable.bookings, timetable.refused)
+}
+
+test "lifting any piece of Saturday's and laying it again changes no ride" {
+  puzzle = puzzle_for(:saturday)
+  plan = puzzle.start.rebuilt(Sketch { ..puzzle.answer, hours: [6, 5, 4] })
+  before = puzzle.book(plan)
+  expect plan.tracks.size == 48
+  for track in plan.tracks {
+    var relaid = copy plan
+    relaid.lift(track)
+    relaid.lay(track)
+    after = puzzle.book(relaid)
+    expect after.bookings == before.bookings and after.refused == before.refused
+  }
+}
+
+test "the first Sunday, an hour short, is the same laid forward, backward or shuffled" {
+  puzzle = puzzle_for(:sunday)
+  var tracks = copy puzzle.answer.tracks, hours = copy puzzle.answer.hours, rng = random.new(1)
+  hours[1] -= 1
+  forward = day_of(puzzle, tracks, hours)
+  expect day_of(puzzle, tracks.reversed(), hours) == forward
+  rng.shuffle(edit tracks)
+  expect day_of(puzzle, tracks, hours) == forward
+}
+
+test "each answer solves its day when it's laid last piece first" {
+  for i, on_time in [64, 45, 70, 40, 54, 86] {
+    puzzle = puzzle_for(Weekday.all[i])
+    (bookings, refused) = day_of(puzzle, puzzle.answer.tracks.reversed(), puzzle.answer.hours)
+    expect bookings.size == on_time and refused == []
   }
 }
