@@ -73,3 +73,15 @@ test "each answer solves its day when it's laid last piece first" {
     expect bookings.size == on_time and refused == []
   }
 }
+
+test "an answer's track gives the same day on any dials, in whatever order it's laid" (
+  day: Weekday,
+  seed: u32,
+) {
+  puzzle = puzzle_for(day, seed)
+  var tracks = copy puzzle.answer.tracks, rng = random.new(seed)
+  hours = puzzle.answer.hours.map(set => Hours(set + rng.between(-2, 1)))
+  in_order = day_of(puzzle, tracks, hours)
+  rng.shuffle(edit tracks)
+  expect day_of(puzzle, tracks, hours) == in_order
+}

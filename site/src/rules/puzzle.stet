@@ -53,3 +53,11 @@ pub fn Puzzle.parcels(self) -> List<Parcel> {
 }
 
 pub fn Puzzle.book(self, plan: Plan) -> Timetable { Timetable(plan.network(), @parcels()) }
+
+// The same pieces and the same dials give the same rides and refusals, however they came to be so.
+pub proof fn same_board_same_day(puzzle: Puzzle, one: Plan, other: Plan) {
+  require one.country == other.country and one.hours == other.hours
+  require every track in one.tracks { other.tracks.has(track) }
+  require every track in other.tracks { one.tracks.has(track) }
+  claim identical(puzzle.book(one), puzzle.book(other))
+}

@@ -1,4 +1,7 @@
+import random
+import ./country { Country }
 import ./network { Hours, Track, Tunnel }
+import ./plan { Budget, Plan }
 
 // A straight line from a station at place 0 to one at place 4. A tunnel leads from 3 back to 1.
 fn loop_line(hours: Hours) -> Network {
@@ -36,6 +39,16 @@ test "evening freight that's due first keeps a morning parcel waiting" {
   timetable = Timetable(loop_line(10), [morning, evening])
   expect timetable.bookings.map(booking => booking.parcel) == [evening, morning]
   expect route(timetable.bookings[1]) == [(0, 30), (0, 31), (1, 32), (2, 33), (3, 34), (4, 35)]
+}
+
+test "of parcels with one deadline, the one that's listed first is booked first" {
+  parcels: List<Parcel> = [
+    Parcel { from: 0, to: 4, sent: 42, due: 50, order: 0 },
+    Parcel { from: 0, to: 4, sent: 44, due: 50, order: 0 },
+    Parcel { from: 0, to: 4, sent: 40, due: 50, order: 1 },
+  ]
+
+  expect Timetable(loop_line(0), parcels).bookings.map(booking => booking.parcel) == parcels
 }
 
 test "one parcel's doubles can fill a line that the next one needs" {
@@ -127,4 +140,92 @@ test "bookings agree with a plain model" (
   }
 
   for parcel in timetable.refused { expect fewest_steps(network, parcel, taken) is none }
+}
+
+// ## Ties, on a patch of country that's built on in any order
+
+type OnPatch = Int where 0 <= it < 12
+
+// The patch is four places wide and three deep. Its villages and its tunnel are on its top row.
+fn patch_place(index: OnPatch) -> Place { 41 + index / 4 * 20 + index % 4 }
+
+// Lays all of the patch's pieces in a random order, and then lifts some and lays some again.
+fn random_patch(seed: u32, hours: Hours) -> Network {
+  country = Country(".".repeat(40) + ".A1Bx".pad_end(220, '.'))
+  var plan = Plan(country, Budget { rail: 99, hours }), rng = random.new(seed)
+  places = List.filled_by(12, index => patch_place(index))
+  var pieces = places.flat_map(
+    low => grid.neighbors(low)
+      .filter(high => low < high and places.has(high))
+      .map(high => Track.between(low, high))
+  )
+
+  rng.shuffle(edit pieces)
+  for piece in pieces { plan.lay(piece) }
+  for piece in rng.sample(pieces, 8) { plan.lift(piece) }
+  for piece in rng.sample(pieces, 8) { plan.lay(piece) }
+  plan.set_hours(0, hours)
+  plan.network()
+}
+
+// A wait comes first, then east, south-west, south-east, north-west, north-east and west, and last
+// a tunnel.
+fn preference(from: Visit, to: Visit) -> Int {
+  if to.1 < from.1 { return 7 }
+  halves_east = (to.0 % 20 - from.0 % 20) * 2 + to.0 / 20 % 2 - from.0 / 20 % 2
+  rows_south = to.0 / 20 - from.0 / 20
+  ways = [(0, 0), (2, 0), (-1, 1), (1, 1), (-1, -1), (1, -1), (-2, 0)]
+  ways.find((halves_east, rows_south)) else panic("that isn't a step")
+}
+
+// Whether the parcel could get from this visit to where it's going, on time, in just so many steps.
+fn could_arrive(
+  network: Network,
+  parcel: Parcel,
+  taken: Set<(Visit, Visit)>,
+  from: Visit,
+  steps: Int,
+) -> Bool {
+  var reached = Set.of([from])
+  for _ in 0..steps {
+    var onward = Set<Visit>()
+    for visit in reached {
+      for next in plain_steps(network, visit) {
+        if not taken.has((visit, next)) { onward.add(next) }
+      }
+    }
+
+    reached = onward
+  }
+
+  reached.any(visit => visit.0 == parcel.to and visit.1 <= parcel.due)
+}
+
+test "of rides that are equally short, a parcel takes the one that the fixed rule prefers" (
+  seed: u32,
+  hours: Setting,
+  orders: [(OnPatch, OnPatch, Early, Early); 12],
+) {
+  network = random_patch(seed, hours)
+  timetable = Timetable(network, orders.map(((from, to, sent, due)) => Parcel {
+    from: patch_place(from),
+    to: patch_place(to),
+    sent,
+    due,
+  }))
+
+  var taken = Set<(Visit, Visit)>()
+  for booking in timetable.bookings {
+    visits = route(booking)
+    for i in 1..visits.size {
+      (here, steps_left) = (visits[i - 1], visits.size - 1 - i)
+      choices = plain_steps(network, here).filter(
+        next => not taken.has((here, next))
+          and could_arrive(network, booking.parcel, taken, next, steps_left)
+      )
+
+      expect choices.min_by(next => preference(here, next)) == visits[i]
+      if here.0 != visits[i].0 { taken.add((here, visits[i])) }
+    }
+  }
 }
