@@ -8,7 +8,7 @@ test "each puzzle begins unsolved, and its answer solves it within the budget" {
   expect not puzzle.book(puzzle.start).refused.is_empty()
 
   solved = puzzle.start.rebuilt(puzzle.answer)
-  expect solved.sketch() == puzzle.answer
+  expect solved.sketch() == Sketch { ..puzzle.answer, tracks: puzzle.answer.tracks.sorted() }
   expect puzzle.book(solved).refused == []
 }
 

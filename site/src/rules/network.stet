@@ -7,6 +7,7 @@ import ./stops { Atlas, Stop, place_of, stop_at, stop_count, tick_of }
 // A piece of track has a line in each direction, and takes one tick to run along.
 pub data Track { low: Place, high: Place } where low < high
 pub Track is Json
+pub Track is Ordered
 
 pub fn Track.between(a: Place, b: Place) -> Track { Track { low: min(a, b), high: max(a, b) } }
 
@@ -55,7 +56,8 @@ spec fn Link.joins(self, from: Stop, to: Stop) -> Bool {
   place_of(from) == @from and place_of(to) == @to and tick_of(to) == tick_of(from) + @ticks
 }
 
-// Waits come first, so that a parcel that's held up stays at a station and doesn't shunt about.
+// The order of the links breaks ties between rides, as README.md sets out. Waits come first, so
+// that a parcel that's held up stays at a station and doesn't shunt about.
 fn Network.links(self) -> List<Link> {
   claim every from: Stop {
     every to: Stop {

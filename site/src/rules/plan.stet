@@ -18,8 +18,9 @@ pub type Plan {
   claim @hours.size == @country.bores.size
   claim @tracks.size <= @budget.rail and @hours.sum() <= @budget.hours
   claim every track in @tracks { can_carry(@country, track) }
+  // The pieces are kept in order, so that nothing can depend on when each was laid.
   claim every j in 0..@tracks.size {
-    every i in 0..j { @tracks[i] != @tracks[j] }
+    every i in 0..j { @tracks[i] < @tracks[j] }
   }
 
 fn can_carry(country: Country, track: Track) -> Bool {
@@ -37,12 +38,13 @@ pub fn Plan.rail_left(self) -> Int { @budget.rail - @tracks.size }
 pub fn Plan.hours_left(self) -> Int { @budget.hours - @hours.sum() }
 
 pub fn Plan.lay(edit self, track: Track) -> ignorable Laying {
-  claim if result is :laid { @tracks == old @tracks + [track] } else { identical(self, old self) }
+  claim if result is not :laid { identical(self, old self) }
+  claim if result is :laid { is_permutation(@tracks, old @tracks + [track]) }
 
   if @tracks.has(track) { return :already_there }
   if not can_carry(@country, track) { return :blocked }
   if @rail_left() == 0 { return :out_of_rail }
-  @tracks.push(track)
+  @tracks.insert(@tracks.partition_point(other => other < track), track)
   :laid
 }
 

@@ -60,4 +60,6 @@ pub proof fn same_board_same_day(puzzle: Puzzle, one: Plan, other: Plan) {
   require every track in one.tracks { other.tracks.has(track) }
   require every track in other.tracks { one.tracks.has(track) }
   claim identical(puzzle.book(one), puzzle.book(other))
+
+  same_members_sorted(one.tracks, other.tracks, (a, b) => a < b)
 }

@@ -4,7 +4,7 @@ import ../days/monday
 fn laid_by(points: [Vec2]) -> List<Track> {
   var stroke = Stroke(:lay, monday.new().start, points[0])
   for point in points { stroke.move_to(point) }
-  stroke.after.tracks[stroke.before.tracks.size..]
+  stroke.after.tracks.filter(track => not stroke.before.tracks.has(track))
 }
 
 test "a quick drag leaves no gaps" {
@@ -20,7 +20,7 @@ test "a drag from a station's roof begins at its yard" {
 }
 
 test "track goes around a tree, but stops at the river" {
-  expect laid_by([center_of(64), center_of(66)]) == tracks_through([64, 45, 46, 66])
+  expect laid_by([center_of(64), center_of(66)]) == tracks_through([64, 45, 46, 66]).sorted()
   expect laid_by([center_of(108), center_of(128), center_of(148)]).is_empty()
 }
 
