@@ -1,7 +1,12 @@
-import test_tabs { becomes_true, css, open_tab, wait }
+import json
+import test_tabs { becomes_true, css, open_blank_tab, open_tab, wait }
+import ./days/week { Weekday }
 import ./looking {
   brightness, drag, hue, look, look_at_chart, open_page, point, redraw, show_time, spot,
 }
+import ./rules/network { Track }
+import ./rules/plan { Sketch }
+import ./ui/progress { Work }
 
 with test_tabs
 
@@ -276,6 +281,24 @@ test "a piece that's lifted and drawn back, from either end, leaves the day as i
   expect outcome(tab) == before
   tab.reload()
   expect outcome(tab) == before
+}
+
+// Opens the page at `today`, in a browser that has this work saved for `day`.
+fn open_with_saved(today: Weekday, day: Weekday, work: Work) -> test_tabs.BrowserTab {
+  tab = open_blank_tab()
+  saved = `{"today":"` + today.name + `","work":{"` + day.name + `":` + json.encode(work) + "}}"
+  tab.store(:local, "progress", saved)
+  tab.visit("/")
+  tab
+}
+
+test "a Saturday that was saved unsolved, for the order of its pieces, gets its tick back" {
+  relaid = Track.between(95, 96)
+  tracks = week.puzzle_for(:saturday).answer.tracks.filter(track => track != relaid) + [relaid]
+  work = Work { sketch: Sketch { tracks, hours: [6, 5, 4] }, is_solved: false }
+  tab = open_with_saved(:saturday, :saturday, work)
+  expect tab.texts(css("#rail-left, #on-time")) == ["4 of 52 to spare", "86 of 86 on time"]
+  expect tab.texts(css(".solved")) == ["Sat"]
 }
 
 test "a dial stops at the hours that the other tunnels leave it" {
