@@ -301,6 +301,24 @@ test "a Saturday that was saved unsolved, for the order of its pieces, gets its 
   expect tab.texts(css(".solved")) == ["Sat"]
 }
 
+test "a day that was saved in the order of laying is ticked just when its board solves it" (
+  day: Weekday,
+  seed: u32,
+  is_a_piece_short: Bool,
+  was_ticked: Bool,
+) {
+  puzzle = week.puzzle_for(day, seed)
+  tracks = puzzle.answer.tracks.reversed()[Int(is_a_piece_short)..]
+  work = Work { sketch: Sketch { ..puzzle.answer, tracks }, is_solved: was_ticked, seed }
+  tab = open_with_saved(if day == :monday { :tuesday } else { :monday }, day, work)
+  is_ticked = tab.texts(css(".solved")) == [day.label]
+
+  tab.click(day.label)
+  rail = puzzle.start.budget.rail
+  expect tab.texts(css("#rail-left")) == ["{rail - tracks.size} of {rail} to spare"]
+  expect is_ticked == (tab.count(css("#praise")) == 1)
+}
+
 test "a dial stops at the hours that the other tunnels leave it" {
   tab = open_tab("/")
   expect tab.is_visible("This page needs WebGPU.")
