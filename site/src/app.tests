@@ -313,7 +313,7 @@ test "a day that was saved in the order of laying is ticked just when its board 
   tab = open_with_saved(if day == :monday { :tuesday } else { :monday }, day, work)
   is_ticked = tab.texts(css(".solved")) == [day.label]
 
-  tab.click(day.label)
+  tab.click(css("[role=tab]", text: day.label))
   rail = puzzle.start.budget.rail
   expect tab.texts(css("#rail-left")) == ["{rail - tracks.size} of {rail} to spare"]
   expect is_ticked == (tab.count(css("#praise")) == 1)

@@ -27,3 +27,16 @@ pub fn save(day: Weekday, work: Work) {
     it.work[day.name] = copy work
   })
 }
+
+// Work whose pieces are out of order was saved by a page that broke ties between rides by that
+// order, so it may not deserve the tick that it has, or lacks. It's saved in order, once judged.
+task judge_old_work {
+  for day in Weekday.all {
+    work = @saved.value.work.get(day.name) else continue
+    if work.sketch.tracks == work.sketch.tracks.sorted() { continue }
+    puzzle = week.puzzle_for(day, work.seed)
+    plan = puzzle.start.rebuilt(work.sketch)
+    judged = Work { ..work, sketch: plan.sketch(), is_solved: puzzle.book(plan).refused.is_empty() }
+    @saved.change(it => it.work[day.name] = copy judged)
+  }
+}
