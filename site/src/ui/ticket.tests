@@ -1,0 +1,112 @@
+import shading { vec2 }
+import test_tabs { BoundingBox, BrowserTab, css, open_tab, wait }
+import ../days/tuesday
+import ../draw/layout { center_of }
+import ../draw/lights
+import ../draw/traffic { Traffic }
+import ../looking { open_page }
+
+with test_tabs
+
+// A frame at this rate is less than a step of the ride, even at 4×.
+const frame = 100ms
+
+// Follows one of Ashby's acorns at 4×, on Tuesday's answer with Bygone at these hours.
+fn follow(tab: BrowserTab, window: BoundingBox, hours: Int, sent: Str) {
+  tab.resize(window.width.to_int_clamped(), window.height.to_int_clamped())
+  tab.set_frame_rate(10)
+  tab.click("Tue")
+  tab.click("Show an answer")
+  tab.type("Bygone Tunnel", "{hours}")
+  tab.click("4×")
+  tab.click("Ledger")
+  tab.click("Follow the {sent} Ashby → Birchley")
+}
+
+fn window_of(width: Int, height: Int) -> BoundingBox {
+  BoundingBox { x: 0.0, y: 0.0, width: F64(width), height: F64(height) }
+}
+
+// This allows half a pixel, since a box scrolls by whole ones.
+fn is_within(inner: BoundingBox, outer: BoundingBox) -> Bool {
+  inner.x >= outer.x - 0.5
+    and inner.y >= outer.y - 0.5
+    and inner.x + inner.width <= outer.x + outer.width + 0.5
+    and inner.y + inner.height <= outer.y + outer.height + 0.5
+}
+
+fn is_line_in_view(tab: BrowserTab, window: BoundingBox, line: Int) -> Bool {
+  box = tab.bounding_box(css("article li:nth-child({line + 1})"))
+  [tab.bounding_box(css("article ol")), tab.bounding_box(css("article")), window].all(
+    outer => is_within(box, outer)
+  )
+}
+
+fn lines_inked(tab: BrowserTab) -> Int { tab.count(css("article li:not(.ahead)")) }
+
+fn expect_in_view(tab: BrowserTab, window: BoundingBox) {
+  button = tab.bounding_box("Stop following")
+  expect is_within(button, tab.bounding_box(css("article"))) and is_within(button, window)
+  expect is_line_in_view(tab, window, max(lines_inked(tab) - 1, 0))
+}
+
+// Where the rings of a trip's selves are in the window. Two signs tell where the camera is.
+fn rings_of(tab: BrowserTab, traffic: Traffic, trip: Size) -> List<BoundingBox> {
+  (ashby, birchley) =
+    (center_of(traffic.network.stations[0]), center_of(traffic.network.stations[1]))
+  signs = tab.bounding_boxes(css(".sign"))
+    .map(sign => vec2(F32(sign.x + sign.width / 2.0), F32(sign.y + sign.height / 2.0)))
+  scale = (signs[0].x - signs[1].x) / (ashby.x - birchley.x)
+  minutes = tab.value("Time of day").to_int() else panic("the slider has a number")
+  selves = traffic.acorns(F32(minutes) / 15).filter(acorn => acorn.booking == u32(trip))
+  lights.halos(selves).map(ring => {
+    radius = ring.radius + 0.06
+    corner = signs[0] + (ring.at - ashby + vec2(-radius, 1.4 - radius)) * scale
+    side = F64(radius * 2 * scale)
+    BoundingBox { x: F64(corner.x), y: F64(corner.y), width: side, height: side }
+  })
+}
+
+test "on a phone, the ticket never lies over the acorn that's followed, or its ring" {
+  set_time_limit(480s)
+  puzzle = tuesday.new()
+  plan = puzzle.start.rebuilt(puzzle.answer)
+  traffic = Traffic(plan, puzzle.book(plan))
+  trip = traffic.trips.find_where(
+    one => one.booking.parcel.order == 0 and one.booking.parcel.sent == 48
+  ) else panic("it's booked")
+
+  tab = open_page()
+  follow(tab, window_of(390, 800), 3, "12:00")
+  lines = tab.texts(css("article li"))
+  expect lines.size == 10 and lines.last() == "08:30 Reaches Birchley, 9 h 30 min older"
+  while lines_inked(tab) < 10 {
+    wait(frame)
+    (map, ticket) = (tab.bounding_box(css("#map")), tab.bounding_box(css("article")))
+    rings = rings_of(tab, traffic, trip).filter(ring => ring.overlaps(map))
+    expect rings.any(ring => is_within(ring, map))
+
+    // What's beyond the map's edge isn't drawn.
+    expect rings.all(ring => not (ring.overlaps(ticket) and ticket.overlaps(map)))
+  }
+}
+
+test "a long ticket keeps its last inked line and its button in view, there and back" {
+  set_time_limit(480s)
+  window = window_of(each(1280, 390), 800)
+  tab = open_tab("/")
+  follow(tab, window, 2, "08:00")
+  lines = tab.texts(css("article li"))
+  expect lines.size == 38 and lines[0] == "08:00 Sent from Ashby"
+  expect lines[37] == "05:00 Reaches Birchley, 37 h 30 min older"
+  while lines_inked(tab) < 38 {
+    wait(frame)
+    expect_in_view(tab, window)
+  }
+
+  tab.click("Play backward")
+  while lines_inked(tab) > 0 {
+    wait(frame)
+    expect_in_view(tab, window)
+  }
+}
