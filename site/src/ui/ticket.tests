@@ -110,3 +110,69 @@ test "a long ticket keeps its last inked line and its button in view, there and 
     expect_in_view(tab, window)
   }
 }
+
+// The widths are on both sides of each one at which the page's layout changes.
+test "in any window, all of the ticket is in view, and none of it is over the map or a control" {
+  set_time_limit(480s)
+  tab = open_tab("/")
+  follow(tab, window_of(390, 800), 2, "08:00")
+  for width in [390, 480, 560, 561, 720, 721, 800, 860, 861, 1024, 1280, 2560] {
+    for height in [800, 860, 1024, 1180, 1600] {
+      window = window_of(width, height)
+      tab.resize(width, height)
+      wait(frame * 4)
+      (map, ticket) = (tab.bounding_box(css("#map")), tab.bounding_box(css("article")))
+      expect tab.bounding_boxes(css("#map, header, footer, .panel"))
+        .all(part => not part.overlaps(ticket))
+      expect is_within(ticket, window) and is_within(map, window) and map.height > 290.0
+      expect_in_view(tab, window)
+    }
+  }
+}
+
+test "any line can be scrolled to while the ride is paused, and playing on comes back" {
+  set_time_limit(480s)
+  window = window_of(each(1280, 390), 800)
+  tab = open_tab("/")
+  follow(tab, window, 2, "08:00")
+  wait(3s)
+  tab.click("Pause")
+  expect_in_view(tab, window)
+
+  tab.scroll_by(css("article ol"), 0.0, -2000.0)
+  var seen = Set<Int>()
+  for _ in 0..8 {
+    wait(frame * 3)
+    for line in 0..38 {
+      if is_line_in_view(tab, window, line) { seen.add(line) }
+    }
+
+    if seen.size < 38 { tab.scroll_by(css("article ol"), 0.0, 100.0) }
+  }
+
+  expect seen.size == 38 and not is_line_in_view(tab, window, lines_inked(tab) - 1)
+  tab.click("Play")
+  wait(frame)
+  expect_in_view(tab, window)
+}
+
+test "the inked line stays in view when the window changes during a pause" {
+  set_time_limit(480s)
+  tab = open_tab("/")
+  follow(tab, window_of(1280, 1600), 2, "08:00")
+  wait(15s)
+  tab.click("Pause")
+  tab.resize(390, 800)
+  wait(frame)
+  expect_in_view(tab, window_of(390, 800))
+}
+
+test "the ticket scrolls itself, and never the page" {
+  set_time_limit(480s)
+  tab = open_tab("/")
+  follow(tab, window_of(390, 800), 2, "08:00")
+  tab.resize(390, 400)
+  before = tab.bounding_box(css("header"))
+  wait(3s)
+  expect tab.bounding_box(css("header")) == before
+}
