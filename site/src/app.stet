@@ -2,10 +2,13 @@
 // puzzles.
 import widgets/toasts
 import widgets/tooltips
+import ./ui/camera
+import ./ui/game
 import ./ui/header { Header }
 import ./ui/keys
 import ./ui/map { MapView }
 import ./ui/panel { Panel }
+import ./ui/ticket { Ticket }
 import ./ui/timeline { Timeline }
 
 view Page() {
@@ -13,7 +16,10 @@ view Page() {
     <Header/>
     <MapView/>
     <Timeline/>
-    <Panel/>
+    <div class="side">
+      if camera.followed is some(trip) { <Ticket booking={game.timetable.bookings[trip]}/> }
+      <Panel/>
+    </div>
     <toasts.ToastList/>
     <tooltips.Tooltips/>
   </main>

@@ -12,7 +12,6 @@ import ./device
 import ./game
 import ./pointer
 import ./stroke
-import ./ticket { Ticket }
 
 var screen: HTMLCanvasElement? = none
 
@@ -61,7 +60,6 @@ pub view MapView() {
       on.contextmenu={event.prevent_default()}
     ></canvas>
     if device.has_gpu == true { <Signs/> }
-    if camera.followed is some(trip) { <Ticket booking={game.timetable.bookings[trip]}/> }
     if device.has_gpu == false { <p class="no-gpu">"This page needs WebGPU."</p> }
   </section>
 }

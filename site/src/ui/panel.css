@@ -1,4 +1,4 @@
-.panel { margin: 0; grid-area: panel; display: flex; flex-direction: column; gap: 0.9rem; padding: 0.3rem 1rem; overflow-y: auto; }
+.panel { margin: 0; flex: 1 1 auto; display: flex; flex-direction: column; gap: 0.9rem; padding: 0.3rem 1rem; overflow-y: auto; }
 hgroup { display: grid; gap: 0.3rem; }
 hgroup p { grid-area: 2 / 1; min-height: 5.8em; margin: 0; font-size: 0.93em; line-height: 1.4; }
 

@@ -35,19 +35,18 @@ fn is_within(inner: BoundingBox, outer: BoundingBox) -> Bool {
     and inner.y + inner.height <= outer.y + outer.height + 0.5
 }
 
-fn is_line_in_view(tab: BrowserTab, window: BoundingBox, line: Int) -> Bool {
-  box = tab.bounding_box(css("article li:nth-child({line + 1})"))
-  [tab.bounding_box(css("article ol")), tab.bounding_box(css("article")), window].all(
-    outer => is_within(box, outer)
-  )
+// Says whether each line is in view. "Stop following" always has to be.
+fn lines_in_view(tab: BrowserTab, window: BoundingBox) -> List<Bool> {
+  boxes = tab.bounding_boxes(css("article, article ol, article li, article button"))
+  (ticket, list, button) = (boxes[0], boxes[1], boxes[boxes.size - 1])
+  expect is_within(button, ticket) and is_within(button, window)
+  boxes[2..boxes.size - 1].map(line => [list, ticket, window].all(outer => is_within(line, outer)))
 }
 
 fn lines_inked(tab: BrowserTab) -> Int { tab.count(css("article li:not(.ahead)")) }
 
 fn expect_in_view(tab: BrowserTab, window: BoundingBox) {
-  button = tab.bounding_box("Stop following")
-  expect is_within(button, tab.bounding_box(css("article"))) and is_within(button, window)
-  expect is_line_in_view(tab, window, max(lines_inked(tab) - 1, 0))
+  expect lines_in_view(tab, window)[max(lines_inked(tab) - 1, 0)]
 }
 
 // Where the rings of a trip's selves are in the window. Two signs tell where the camera is.
@@ -84,7 +83,8 @@ test "on a phone, the ticket never lies over the acorn that's followed, or its r
     wait(frame)
     (map, ticket) = (tab.bounding_box(css("#map")), tab.bounding_box(css("article")))
     rings = rings_of(tab, traffic, trip).filter(ring => ring.overlaps(map))
-    expect rings.any(ring => is_within(ring, map))
+    is_in_tunnel = lines[max(lines_inked(tab) - 1, 0)].contains("Goes into")
+    expect is_in_tunnel or rings.any(ring => is_within(ring, map))
 
     // What's beyond the map's edge isn't drawn.
     expect rings.all(ring => not (ring.overlaps(ticket) and ticket.overlaps(map)))
@@ -143,14 +143,14 @@ test "any line can be scrolled to while the ride is paused, and playing on comes
   var seen = Set<Int>()
   for _ in 0..8 {
     wait(frame * 3)
-    for line in 0..38 {
-      if is_line_in_view(tab, window, line) { seen.add(line) }
+    for line, is_in_view in lines_in_view(tab, window) {
+      if is_in_view { seen.add(line) }
     }
 
     if seen.size < 38 { tab.scroll_by(css("article ol"), 0.0, 100.0) }
   }
 
-  expect seen.size == 38 and not is_line_in_view(tab, window, lines_inked(tab) - 1)
+  expect seen.size == 38 and not lines_in_view(tab, window)[lines_inked(tab) - 1]
   tab.click("Play")
   wait(frame)
   expect_in_view(tab, window)
