@@ -67,6 +67,18 @@ pub spec fn never_overbooks(bookings: [Booking]) -> Bool {
   }
 }
 
+// The earlier deadline has the earlier turn, then the higher order, and then the earlier sending.
+pub spec fn goes_before(one: Parcel, other: Parcel) -> Bool {
+  if one.due != other.due { return one.due < other.due }
+  if one.order != other.order { return one.order < other.order }
+  one.sent < other.sent
+}
+
+// The bookings that a parcel has to make way for.
+spec fn ahead_of(parcel: Parcel, bookings: [Booking]) -> [Booking] {
+  bookings.filter(booking => not goes_before(parcel, booking.parcel))
+}
+
 // `unbooked` is the network's atlas, less the steps that have been taken.
 pub type Timetable {
   pub readonly network: Network,
@@ -76,6 +88,13 @@ pub type Timetable {
 }
   claim every booking in @bookings { is_ride(@network, booking.parcel, booking.ride) }
   claim never_overbooks(@bookings)
+  // Nobody is booked or refused out of turn.
+  claim every j in 0..@bookings.size {
+    every i in 0..j { not goes_before(@bookings[j].parcel, @bookings[i].parcel) }
+  }
+  claim every j in 0..@refused.size {
+    every i in 0..j { not goes_before(@refused[j], @refused[i]) }
+  }
   // Each parcel has the shortest ride that meets its deadline in the space that was still unbooked.
   claim every i, booking in @bookings {
     every other: List<Stop> {
@@ -84,10 +103,10 @@ pub type Timetable {
       }
     }
   }
-  // A parcel is refused only if there's no ride left for it.
+  // A parcel is refused only if there was no ride left for it at its own turn.
   claim every parcel in @refused {
     every other: List<Stop> {
-      not (is_ride(@network, parcel, other) and fits_beside(@bookings, other))
+      not (is_ride(@network, parcel, other) and fits_beside(ahead_of(parcel, @bookings), other))
     }
   }
   claim every from: Stop {
@@ -100,6 +119,11 @@ spec fn Timetable.times_listed(self, parcel: Parcel) -> Int {
   @bookings.count(booking => booking.parcel == parcel) + @refused.count(other => other == parcel)
 }
 
+spec fn Timetable.could_be_next(self, parcel: Parcel) -> Bool {
+  (every booking in @bookings { not goes_before(parcel, booking.parcel) })
+    and every other in @refused { not goes_before(parcel, other) }
+}
+
 // Books the parcels one at a time, with the earliest deadline first.
 pub fn Timetable.new(network: Network, parcels: [Parcel]) -> Timetable {
   claim result.network == network
@@ -109,9 +133,10 @@ pub fn Timetable.new(network: Network, parcels: [Parcel]) -> Timetable {
     result.times_listed(parcel) == parcels.count(other => other == parcel)
   }
 
-  queue = parcels.sorted_by(parcel => parcel.due)
+  queue = parcels.sorted_by(parcel => (parcel.due, parcel.order, parcel.sent))
   var timetable = Timetable { network, unbooked: network.atlas() }
   for i, next in queue {
+    invariant every waiting in queue[i..] { timetable.could_be_next(waiting) }
     invariant every parcel: Parcel {
       timetable.times_listed(parcel) == queue[..i].count(other => other == parcel)
     }
@@ -123,7 +148,12 @@ pub fn Timetable.new(network: Network, parcels: [Parcel]) -> Timetable {
 }
 
 fn Timetable.book(edit self, parcel: Parcel) {
+  proved require @could_be_next(parcel)
   claim @network == old @network
+  claim every later: Parcel {
+    if (old self).could_be_next(later) and not goes_before(later, parcel) { @could_be_next(later) }
+  }
+
   claim every other: Parcel {
     @times_listed(other) == (old self).times_listed(other) + Int(other == parcel)
   }
@@ -147,6 +177,16 @@ fn reserve(edit atlas: Atlas, ride: [Stop]) {
 
   for i in 1..ride.size {
     if not is_wait(ride[i - 1], ride[i]) { atlas[ride[i - 1]].retain(next => next != ride[i]) }
+  }
+}
+
+// No parcel is refused for the sake of one that could have waited. Whatever ride it might have had
+// is blocked by a parcel that's due no later than it is.
+pub proof fn urgent_parcels_never_give_way(timetable: Timetable, parcel: Parcel, ride: [Stop]) {
+  require timetable.refused.has(parcel) and is_ride(timetable.network, parcel, ride)
+  claim any booking in timetable.bookings {
+    booking.parcel.due <= parcel.due
+      and any i in 1..ride.size { takes_room(booking.ride, ride[i - 1], ride[i]) }
   }
 }
 

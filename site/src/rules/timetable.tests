@@ -51,6 +51,33 @@ test "of parcels with one deadline, the one that's listed first is booked first"
   expect Timetable(loop_line(0), parcels).bookings.map(booking => booking.parcel) == parcels
 }
 
+test "turns go by deadline, then by order, then by sending, however the parcels are listed" (
+  seed: u32,
+) {
+  in_turn: List<Parcel> = [
+    Parcel { from: 0, to: 4, sent: 45, due: 49, order: 2 },
+    Parcel { from: 0, to: 4, sent: 42, due: 50, order: 0 },
+    Parcel { from: 0, to: 4, sent: 44, due: 50, order: 0 },
+    Parcel { from: 0, to: 4, sent: 40, due: 50, order: 1 },
+    Parcel { from: 0, to: 4, sent: 10, due: 51, order: 0 },
+  ]
+
+  var listed = copy in_turn, rng = random.new(seed)
+  rng.shuffle(edit listed)
+  expect Timetable(loop_line(0), listed).bookings.map(booking => booking.parcel) == in_turn
+}
+
+test "of two parcels that need the one slot, the one that's due first has it" {
+  (urgent, other) = (
+    Parcel { from: 0, to: 4, sent: 40, due: 44, order: 1 },
+    Parcel { from: 0, to: 4, sent: 40, due: 96, order: 0 },
+  )
+
+  // With no station to wait at, each has to leave at once.
+  network = Network { ..loop_line(0), stations: [] }
+  expect Timetable(network, [other, urgent]).refused == [other]
+}
+
 test "one parcel's doubles can fill a line that the next one needs" {
   parcels = List.filled_by(3, i => Parcel { from: 0, to: 4, sent: 40 + i, due: 30 + i })
   expect Timetable(loop_line(1), parcels).refused == [parcels[2]]
@@ -111,10 +138,24 @@ fn fewest_steps(network: Network, parcel: Parcel, taken: Set<(Visit, Visit)>) ->
   }
 }
 
+// Calls out each deadline, each order and each time of sending, one after another.
+fn plain_turns(parcels: [Parcel]) -> List<Parcel> {
+  var turns = List<Parcel>()
+  for due in 0..12 {
+    for order in 0..3 {
+      for sent in 0..12 {
+        turns += parcels.filter(one => one.due == due and one.order == order and one.sent == sent)
+      }
+    }
+  }
+
+  turns
+}
+
 test "bookings agree with a plain model" (
   pairs: List<(Spot, Spot)>,
   settings: (Setting, Setting),
-  orders: [(Spot, Spot, Early, Early); 8],
+  orders: [(Spot, Spot, Early, Early, Setting); 8],
 ) {
   network = Network {
     stations: [0, 2],
@@ -125,13 +166,20 @@ test "bookings agree with a plain model" (
     ],
   }
 
-  timetable =
-    Timetable(network, orders.map(((from, to, sent, due)) => Parcel { from, to, sent, due }))
+  parcels = orders.map(((from, to, sent, due, order)) => Parcel { from, to, sent, due, order })
+  timetable = Timetable(network, parcels)
 
-  var taken = Set<(Visit, Visit)>()
-  for booking in timetable.bookings {
+  var taken = Set<(Visit, Visit)>(), booked = 0, refused = List<Parcel>()
+  for parcel in plain_turns(parcels) {
+    steps = fewest_steps(network, parcel, taken) else {
+      refused.push(parcel)
+      continue
+    }
+
+    booking = timetable.bookings[booked]
+    booked += 1
     visits = route(booking)
-    expect fewest_steps(network, booking.parcel, taken) == visits.size - 1
+    expect booking.parcel == parcel and visits.size - 1 == steps
     for i in 1..visits.size {
       expect plain_steps(network, visits[i - 1]).has(visits[i])
       expect not taken.has((visits[i - 1], visits[i]))
@@ -139,7 +187,7 @@ test "bookings agree with a plain model" (
     }
   }
 
-  for parcel in timetable.refused { expect fewest_steps(network, parcel, taken) is none }
+  expect timetable.bookings.size == booked and timetable.refused == refused
 }
 
 // ## Ties, on a patch of country that's built on in any order
