@@ -17,8 +17,17 @@ pub fn row_of(place: Place) -> Int { place / columns }
 // How far a place is from the west edge, in halves of a place.
 fn halves_east(place: Place) -> Int { column_of(place) * 2 + row_of(place) % 2 }
 
+// A place touches the two beside it in its row, and two in each of the rows above and below.
+pub spec fn are_neighbors(a: Place, b: Place) -> Bool {
+  (across, down) = (b % columns - a % columns, b / columns - a / columns)
+  leaning = if a / columns % 2 == 1 { 1 } else { -1 }
+  (down == 0 and across.abs() == 1) or (down.abs() == 1 and (across == 0 or across == leaning))
+}
+
 // The fewest steps from one place to another, over open country.
 pub fn distance(a: Place, b: Place) -> Int {
+  claim (result == 1) == are_neighbors(a, b)
+
   down = (row_of(a) - row_of(b)).abs()
   halves_across = (halves_east(a) - halves_east(b)).abs()
   down + max(halves_across - down, 0) / 2

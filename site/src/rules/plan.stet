@@ -17,11 +17,18 @@ pub type Plan {
 }
   claim @hours.size == @country.bores.size
   claim @tracks.size <= @budget.rail and @hours.sum() <= @budget.hours
-  claim every track in @tracks { can_carry(@country, track) }
+  claim every track in @tracks { is_buildable(@country, track) }
   // The pieces are kept in order, so that nothing can depend on when each was laid.
   claim every j in 0..@tracks.size {
     every i in 0..j { @tracks[i] < @tracks[j] }
   }
+
+// A piece joins two neighbors, and neither end is in a wood, on rock, in water or under a building.
+pub spec fn is_buildable(country: Country, track: Track) -> Bool {
+  grid.are_neighbors(track.low, track.high)
+    and country.land[track.low] is not :wood | :rock | :water | :plot
+    and country.land[track.high] is not :wood | :rock | :water | :plot
+}
 
 fn can_carry(country: Country, track: Track) -> Bool {
   grid.distance(track.low, track.high) == 1
@@ -30,6 +37,9 @@ fn can_carry(country: Country, track: Track) -> Bool {
 }
 
 pub fn Plan.new(country: Country, budget: Budget) -> Plan {
+  claim identical(result.country, country) and result.budget == budget
+  claim result.tracks.is_empty() and every hours in result.hours { hours == 0 }
+
   Plan { country, budget, hours: List.filled(country.bores.size, Hours(0)) }
 }
 
@@ -38,6 +48,18 @@ pub fn Plan.rail_left(self) -> Int { @budget.rail - @tracks.size }
 pub fn Plan.hours_left(self) -> Int { @budget.hours - @hours.sum() }
 
 pub fn Plan.lay(edit self, track: Track) -> ignorable Laying {
+  claim result
+    == if old @tracks.has(track) {
+      Laying.already_there
+    } else if not is_buildable(@country, track) {
+      :blocked
+    } else if old @tracks.size == @budget.rail {
+      :out_of_rail
+    } else {
+      :laid
+    }
+
+  claim identical(self, Plan { ..old self, tracks: @tracks })
   claim if result is not :laid { identical(self, old self) }
   claim if result is :laid { is_permutation(@tracks, old @tracks + [track]) }
 
@@ -48,12 +70,21 @@ pub fn Plan.lay(edit self, track: Track) -> ignorable Laying {
   :laid
 }
 
-pub fn Plan.lift(edit self, track: Track) { @tracks.retain(other => other != track) }
+pub fn Plan.lift(edit self, track: Track) {
+  claim identical(self, Plan { ..old self, tracks: @tracks })
+  claim every other: Track {
+    @tracks.has(other) == (old @tracks.has(other) and other != track)
+  }
+
+  @tracks.retain(other => other != track)
+}
 
 // Gives a tunnel the hours that are wanted, or as many as the other tunnels leave it.
 pub fn Plan.set_hours(edit self, bore: Size, wanted: Hours) {
   require bore < @hours.size
-  claim @hours[bore] == min(wanted, old @hours[bore] + old @hours_left())
+  claim @hours[bore] == min(wanted, old @hours[bore] + @budget.hours - old @hours.sum())
+  claim identical(self, Plan { ..old self, hours: @hours })
+  claim every other, hours in old @hours { other == bore or @hours[other] == hours }
 
   @hours[bore] = min(wanted, @hours[bore] + @hours_left())
 }
@@ -66,13 +97,49 @@ pub fn Plan.sketch(self) -> Sketch { Sketch { tracks: @tracks, hours: @hours } }
 
 // Begins afresh, and builds as much of the sketch as the land and the budget allow.
 pub fn Plan.rebuilt(self, sketch: Sketch) -> Plan {
+  claim identical(result.country, @country) and result.budget == @budget
+  claim every track in result.tracks { sketch.tracks.has(track) }
+
+  // A piece is left out only if the land won't take it, or the rail has run out.
+  claim every track in sketch.tracks {
+    result.tracks.has(track)
+      or not is_buildable(@country, track)
+      or (result.tracks.size == @budget.rail and sketch.tracks.size > @budget.rail)
+  }
+
+  // A dial is short only by what the dials before it have used up.
+  claim every bore, hours in result.hours {
+    hours == min(sketch.hours.get(bore) else 0, @budget.hours - result.hours[..bore].sum())
+  }
+
   var plan = Plan(@country, @budget)
-  for track in sketch.tracks { plan.lay(track) }
+  for i, track in sketch.tracks {
+    invariant plan.tracks.size <= i
+
+    plan.lay(track)
+  }
+
   for bore, hours in sketch.hours {
+    invariant every later in bore..plan.hours.size { plan.hours[later] == 0 }
+    invariant every done in 0..min(bore, plan.hours.size) {
+      plan.hours[done] == min(sketch.hours[done], @budget.hours - plan.hours[..done].sum())
+    }
+
     if bore < plan.hours.size { plan.set_hours(bore, hours) }
   }
 
   plan
+}
+
+// Saved work and each step of undo are sketches. Each gives back the very board that it was made
+// from, whatever is on the board by then.
+pub proof fn sketches_come_back(sketched: Plan, present: Plan) {
+  require identical(sketched.country, present.country) and sketched.budget == present.budget
+  claim identical(present.rebuilt(sketched.sketch()), sketched)
+
+  spec again = present.rebuilt(sketched.sketch())
+  same_members_sorted(again.tracks, sketched.tracks, (a, b) => a < b)
+  prove every count in 0..=sketched.hours.size { again.hours[..count] == sketched.hours[..count] }
 }
 
 pub fn Plan.network(self) -> Network {

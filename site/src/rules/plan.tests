@@ -26,6 +26,24 @@ test "track goes between neighbors on open land, while the rail lasts" {
   expect plan.lay(Track.between(66, 67)) == :laid
 }
 
+test "of the marks on a map, only a meadow and a bridge take track" {
+  (mark, laying) = each(
+    (".", Laying.laid),
+    ("=", Laying.laid),
+    ("T", Laying.blocked),
+    ("^", Laying.blocked),
+    ("~", Laying.blocked),
+  )
+  var plan = Plan(Country(".{mark}".pad_end(260, '.')), Budget { rail: 2, hours: 0 })
+  expect plan.lay(Track.between(0, 1)) == laying and plan.lay(Track.between(1, 2)) == laying
+}
+
+test "a sketch that asks too much is built as far as the land and the budget go" {
+  (pond, row) = (Track.between(43, 44), network.tracks_through([60, 61, 62, 63, 64]))
+  plan = small_plan().rebuilt(Sketch { tracks: [pond, row[0]] + row, hours: [4, 4, 4] })
+  expect plan.sketch() == Sketch { tracks: row[..3], hours: [4, 2] }
+}
+
 test "the tunnels share their hours" {
   var plan = small_plan()
   plan.set_hours(0, 4)
