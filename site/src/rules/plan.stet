@@ -3,6 +3,7 @@ import json { Json }
 import ./country { Country }
 import ./grid { Place }
 import ./network { Hours, Network, Track, Tunnel }
+import ./stops { Stop, place_of, tick_of }
 
 // How many pieces of track there are to lay, and how many hours to share among the tunnels.
 pub data Budget { rail: Size, hours: Hours }
@@ -142,7 +143,34 @@ pub proof fn sketches_come_back(sketched: Plan, present: Plan) {
   prove every count in 0..=sketched.hours.size { again.hours[..count] == sketched.hours[..count] }
 }
 
+// The steps that the board offers: a quarter of an hour at a village or along a piece that's laid,
+// or back through a tunnel by the hours on its own dial.
+pub spec fn Plan.allows(self, from: Stop, to: Stop) -> Bool {
+  (here, there, ticks) = (place_of(from), place_of(to), tick_of(to) - tick_of(from))
+  waits = here == there and any village in @country.villages { village.place == here }
+  runs = any track in @tracks {
+    (track.low == here and track.high == there) or (track.high == here and track.low == there)
+  }
+
+  goes_back = any i, bore in @country.bores {
+    bore.mouth == here and bore.exit == there and @hours[i] > 0 and ticks == -4 * @hours[i]
+  }
+
+  (ticks == 1 and (waits or runs)) or goes_back
+}
+
 pub fn Plan.network(self) -> Network {
+  claim every from: Stop {
+    every to: Stop { result.allows(from, to) == @allows(from, to) }
+  }
+
+  // The signs and colors of the tunnels go by their positions.
+  claim result.tunnels.size == @country.bores.size
+  claim every i, tunnel in result.tunnels {
+    bore = @country.bores[i]
+    tunnel.mouth == bore.mouth and tunnel.exit == bore.exit and tunnel.hours == @hours[i]
+  }
+
   bores = @country.bores
   Network {
     stations: @country.villages.map(village => village.place),

@@ -115,7 +115,7 @@ pub type Timetable {
     }
   }
 
-spec fn Timetable.times_listed(self, parcel: Parcel) -> Int {
+pub spec fn Timetable.times_listed(self, parcel: Parcel) -> Int {
   @bookings.count(booking => booking.parcel == parcel) + @refused.count(other => other == parcel)
 }
 
@@ -129,6 +129,7 @@ pub fn Timetable.new(network: Network, parcels: [Parcel]) -> Timetable {
   claim result.network == network
 
   // No parcel is lost or made up.
+  claim result.bookings.size + result.refused.size == parcels.size
   claim every parcel: Parcel {
     result.times_listed(parcel) == parcels.count(other => other == parcel)
   }
@@ -136,6 +137,7 @@ pub fn Timetable.new(network: Network, parcels: [Parcel]) -> Timetable {
   queue = parcels.sorted_by(parcel => (parcel.due, parcel.order, parcel.sent))
   var timetable = Timetable { network, unbooked: network.atlas() }
   for i, next in queue {
+    invariant timetable.bookings.size + timetable.refused.size == i
     invariant every waiting in queue[i..] { timetable.could_be_next(waiting) }
     invariant every parcel: Parcel {
       timetable.times_listed(parcel) == queue[..i].count(other => other == parcel)
@@ -150,6 +152,7 @@ pub fn Timetable.new(network: Network, parcels: [Parcel]) -> Timetable {
 fn Timetable.book(edit self, parcel: Parcel) {
   proved require @could_be_next(parcel)
   claim @network == old @network
+  claim @bookings.size + @refused.size == old @bookings.size + old @refused.size + 1
   claim every later: Parcel {
     if (old self).could_be_next(later) and not goes_before(later, parcel) { @could_be_next(later) }
   }
