@@ -119,6 +119,23 @@ test "the panel lists the orders, and books them again when a tunnel is wound" {
   expect tab.texts(css(".sign"))[5..] == ["Fernhill", "In, −2 h", "Out"]
 }
 
+test "each card has its own tally and its own reason" {
+  tab = open_tab("/")
+  tab.click("Wed")
+  tab.click("Show an answer")
+  expect tab.texts(css(".tally, .trouble")) == ["20/20", "18/18", "14/14", "18/18"]
+
+  // Birchley's acorns spend 4 h 15 min on the track, and are due 6 h before they're sent.
+  tab.type("Bygone Tunnel", "10")
+  expect tab.texts(css(".tally, .trouble"))
+    == ["20/20", "0/18", "15 min late, even on clear lines.", "14/14", "18/18"]
+
+  // The last three now reach the bridge once Ashby's, whose turns come first, have filled it.
+  tab.type("Bygone Tunnel", "11")
+  expect tab.texts(css(".tally, .trouble"))
+    == ["20/20", "15/18", "The way is fully booked when it's needed.", "14/14", "18/18"]
+}
+
 test "Monday is solved by two drags and the tunnel's dial" {
   set_time_limit(480s)
   tab = open_page()
