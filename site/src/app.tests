@@ -1,6 +1,9 @@
 import json
+import shading
 import test_tabs { becomes_true, css, open_blank_tab, open_tab, wait }
 import ./days/week { Weekday }
+import ./draw/colors
+import ./draw/traffic { Traffic }
 import ./looking {
   brightness, drag, hue, look, look_at_chart, open_page, point, redraw, show_time, spot,
 }
@@ -73,6 +76,25 @@ test "an acorn and its older self are on opposite banks, and the piles tell what
   expect hue(look(tab, on_shelf)) == :blue
   show_time(tab, 15)
   expect hue(look(tab, on_shelf)) == :gray
+}
+
+test "every acorn that's on the track is in the picture, doubles included" {
+  set_time_limit(480s)
+  tab = open_page()
+  tab.click("Tue")
+  tab.click("Show an answer")
+  show_time(tab, 9, 7)
+
+  puzzle = week.puzzle_for(:tuesday)
+  plan = puzzle.start.rebuilt(puzzle.answer)
+  riders = Traffic(plan, puzzle.book(plan)).acorns(36.0 + 7.0 / 15.0).filter(one => one.wagon == 1)
+  expect riders.size == 16
+  expect riders.any(one => riders.count(other => other.booking == one.booking) == 2)
+  for rider in riders {
+    nut = look(tab, rider.center() + shading.vec2(0, 0.07))
+    expect nut.r > 200
+      and hue(nut) == if rider.color == colors.of_order(0) { :yellow } else { :red }
+  }
 }
 
 test "a held acorn stands aside, and a ring spreads from a portal that one has left" {

@@ -1,7 +1,7 @@
 // Turns the timetable into acorns, at any moment of the day.
 import math { pi }
 import shading { Rgb, Vec2, direction, mix, saturate, sin, smoothstep, srgb, vec2 }
-import ../rules/day { last_tick }
+import ../rules/day { Tick, last_tick }
 import ../rules/jams { Jam }
 import ../rules/network { Network }
 import ../rules/plan { Plan }
@@ -35,6 +35,9 @@ pub type Traffic {
 }
 
 pub fn Traffic.new(plan: Plan, timetable: Timetable) -> Traffic {
+  claim result.trips.map(trip => trip.booking) == timetable.bookings
+  claim result.strays.map(stray => stray.parcel) == timetable.refused
+
   (bookings, refused) = (timetable.bookings, timetable.refused)
   leaving = bookings.map(one => Item { place: one.parcel.from, rank: last_tick - one.parcel.sent })
   staying = refused.map(parcel => Item { place: parcel.from, rank: -1 })
@@ -71,20 +74,39 @@ fn passages_of(booking: Booking, network: Network) -> List<Passage> {
   })
 }
 
+fn tick_at(time: F32) -> Tick { time.to_int_clamped(0, last_tick) }
+
 // `time` is in ticks. Each parcel's selves come together, from the youngest to the oldest.
 pub fn Traffic.acorns(self, time: F32) -> List<Acorn> {
+  claim result.count(acorn => acorn.booking is none) == @strays.size
+  claim every trip in 0..@trips.size { @shows_selves(result, trip, time) }
+
   var acorns = @strays.map(stray => Acorn {
     at: stray.on_shelf,
     color: stray.color.mix(withered, saturate(time - F32(stray.parcel.due))),
   })
 
   for i, trip in @trips {
-    for whereabouts in selves_at(trip.booking, time.to_int_clamped(0, last_tick)) {
-      acorns.push(Acorn { ..@locate(trip, whereabouts, time), booking: u32(i) })
+    invariant acorns.count(acorn => acorn.booking is none) == @strays.size
+    invariant every acorn in acorns {
+      if acorn.booking is some(earlier) { earlier < i }
     }
+
+    invariant every earlier in 0..i { @shows_selves(acorns, earlier, time) }
+
+    acorns += selves_at(trip.booking, tick_at(time))
+      .map(whereabouts => Acorn { ..@locate(trip, whereabouts, time), booking: u32(i) })
   }
 
   acorns
+}
+
+// The trip has one acorn for each of its selves and no more, each where `locate` puts that self.
+spec fn Traffic.shows_selves(self, acorns: [Acorn], trip: Int, time: F32) -> Bool {
+  selves = selves_at(@trips[trip].booking, tick_at(time))
+  own = acorns.filter(acorn => acorn.booking == trip)
+  own.size == selves.size
+    and every i, one in selves { identical(own[i].at, @locate(@trips[trip], one, time).at) }
 }
 
 // Where a trip's parcel is after so many steps of its ride. In a tunnel, it's between the two ends.

@@ -15,11 +15,47 @@ spec fn entries_owed(ride: [Stop], stops: Int, tick: Tick) -> Int {
   range_list(1, stops).count(i => tick_of(ride[i]) <= tick < tick_of(ride[i - 1]))
 }
 
+// Whether the clock has reached the start of that part of the parcel's life, and not yet its end.
+pub spec fn Whereabouts.is_current(self, booking: Booking, tick: Tick) -> Bool {
+  ride = booking.ride
+  match self {
+    :unsent => tick < booking.parcel.sent
+    :riding(step) => step + 1 < ride.size and tick_of(ride[step]) <= tick < tick_of(ride[step + 1])
+    :delivered => tick_of(ride[ride.size - 1]) <= tick
+  }
+}
+
+// How many steps of its ride that self has behind it. It's -1 before the ride begins.
+spec fn Whereabouts.age(self, booking: Booking) -> Int {
+  match self {
+    :unsent => -1
+    :riding(step) => step
+    :delivered => booking.ride.size - 1
+  }
+}
+
+spec fn is_youngest_first(booking: Booking, selves: [Whereabouts]) -> Bool {
+  every j in 0..selves.size {
+    every i in 0..j { selves[i].age(booking) < selves[j].age(booking) }
+  }
+}
+
+// Every booking in a timetable is like this.
+spec fn is_sound(booking: Booking) -> Bool {
+  never_skips_ahead(booking.ride) and tick_of(booking.ride[0]) == booking.parcel.sent
+}
+
 // Everywhere that the parcel is during a tick, from its youngest self to its oldest.
 pub fn selves_at(booking: Booking, tick: Tick) -> List<Whereabouts> {
   claim if never_skips_ahead(booking.ride) {
     result.size == 1 + entries_owed(booking.ride, booking.ride.size, tick)
   }
+
+  claim if is_sound(booking) {
+    every one: Whereabouts { result.has(one) == one.is_current(booking, tick) }
+  }
+
+  claim is_youngest_first(booking, result)
 
   ride = booking.ride
   var selves = List<Whereabouts>()
@@ -27,6 +63,14 @@ pub fn selves_at(booking: Booking, tick: Tick) -> List<Whereabouts> {
   for i in 1..ride.size {
     invariant if never_skips_ahead(ride) {
       selves.size == Int(tick < tick_of(ride[i - 1])) + entries_owed(ride, i, tick)
+    }
+
+    invariant every one in selves { one.age(booking) < i - 1 }
+    invariant is_youngest_first(booking, selves)
+    invariant if is_sound(booking) {
+      every one: Whereabouts {
+        selves.has(one) == (one.is_current(booking, tick) and one.age(booking) < i - 1)
+      }
     }
 
     if tick_of(ride[i - 1]) == tick and tick_of(ride[i]) > tick { selves.push(:riding(i - 1)) }
@@ -41,4 +85,7 @@ pub fn selves_at(booking: Booking, tick: Tick) -> List<Whereabouts> {
 pub proof fn doubles_are_owed(timetable: Timetable, booking: Booking, tick: Tick) {
   require timetable.bookings.has(booking)
   claim selves_at(booking, tick).size == 1 + entries_owed(booking.ride, booking.ride.size, tick)
+  claim every one: Whereabouts {
+    selves_at(booking, tick).has(one) == one.is_current(booking, tick)
+  }
 }
