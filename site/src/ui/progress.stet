@@ -2,6 +2,7 @@
 import json { Json }
 import storage
 import ../days/week { Weekday }
+import ../rules/network { Hours, Track }
 import ../rules/plan { Sketch }
 
 pub data Work { sketch: Sketch, is_solved: Bool, seed: u32 = 0 }
@@ -11,7 +12,41 @@ pub Work is Json
 data Progress { today: Weekday = :monday, work: Map<Text, Work> = Map() }
 Progress is Json
 
-live saved = storage.slot("progress", Progress {})
+live saved = storage.slot("progress", Progress {}, from_text: read_progress)
+
+// Damage costs only the piece, the dial or the day that it's in. This is none if it isn't JSON.
+fn read_progress(text: Str) -> Progress? {
+  if json.try_decode<Progress>(text) is some(whole) { return whole }
+
+  document = json.parse(text) catch _ { return none }
+  var progress = Progress { today: readable<Weekday>(document.at("today")) else :monday }
+  for day in Weekday.all {
+    if rescue_work(document.at("work").at(day.name)) is some(work) {
+      progress.work[day.name] = work
+    }
+  }
+
+  progress
+}
+
+// A dial that can't be read is shut. Without its list of pieces or its seed, a day starts over.
+fn rescue_work(work: json.Node) -> Work? {
+  sketch = work.at("sketch")
+  (pieces, dials) =
+    (try sketch.at("tracks").as_list(), sketch.at("hours").as_list() else json.no_items)
+  Work {
+    sketch: Sketch {
+      tracks: pieces.filter_map(piece => readable<Track>(piece)),
+      hours: dials.map(dial => readable<Hours>(dial) else 0),
+    },
+    is_solved: work.at("is_solved").as_bool() else false,
+    seed: if work.get("seed") is some(seed) { try readable<u32>(seed) } else { 0 },
+  }
+}
+
+fn readable<T: Json + Owned>(part: json.Node) -> T? {
+  part.decode<T>() catch _ { return none }
+}
 
 pub fn last_day() -> Weekday { @saved.value.today }
 

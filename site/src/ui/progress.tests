@@ -1,0 +1,115 @@
+import test_tabs { BrowserTab, css, open_blank_tab, open_tab }
+
+fn answer_to(day: Weekday) -> Work {
+  Work { sketch: week.puzzle_for(day).answer, is_solved: true }
+}
+
+// What's saved when Monday is open and has this text for its work, and Tuesday has been solved.
+fn saved_with_monday(monday: Str) -> Text {
+  `{"today":"monday","work":{"monday":`
+    + monday
+    + `,"tuesday":`
+    + json.encode(answer_to(:tuesday))
+    + "}}"
+}
+
+fn open_with(saved: Str) -> BrowserTab {
+  tab = open_blank_tab()
+  tab.store(:local, "progress", saved)
+  tab.visit("/")
+  tab
+}
+
+// The rail, the dials, the tally and the days that are ticked.
+fn summary(tab: BrowserTab) -> List<Text> {
+  tab.texts(css("#rail-left, output, #on-time")) + tab.texts(css(".solved"))
+}
+
+test "a piece that's off the map is lost, and nothing else is" with test_tabs {
+  monday =
+    json.encode(answer_to(:monday)).replace(`"tracks":[`, `"tracks":[{"low":259,"high":260},`)
+  tab = open_with(saved_with_monday(monday))
+  expect summary(tab) == ["16 of 72 to spare", "−8 h", "64 of 64 on time", "Mon", "Tue"]
+
+  // The next save keeps all that was rescued.
+  tab.click("Wed")
+  tab.reload()
+  expect tab.texts(css(".solved")) == ["Mon", "Tue"]
+}
+
+test "a day whose work can't be read starts over, and the others are kept" with test_tabs {
+  tab = open_with(saved_with_monday(each("null", "7", "[]", "\{}", `{"sketch":{"tracks":7}}`)))
+  expect summary(tab) == ["27 of 72 to spare", "−4 h", "50 of 64 on time", "Tue"]
+}
+
+test "a save that's cut short opens a fresh week, and its text is set aside" with test_tabs {
+  cut = saved_with_monday("\{}").first_bytes(90)
+  tab = open_with(cut)
+  expect summary(tab) == ["27 of 72 to spare", "−4 h", "50 of 64 on time"]
+  tab.click("Show an answer")
+  tab.reload()
+  expect tab.texts(css(".solved")) == ["Mon"] and tab.stored(:local, "progress.unread") == cut
+}
+
+// ## Any damage, anywhere
+
+// Thursday is open, and Sunday's country is No. 6.
+fn full_week() -> Progress {
+  work = Map.of(
+    Weekday.all,
+    day => (
+      Text(day.name),
+      Work {
+        sketch: Sketch { tracks: network.tracks_through([Int(day), 20, 21, 22]), hours: [1, 2, 3] },
+        is_solved: Int(day) % 2 == 0,
+        seed: if day == :sunday { 5 } else { 0 },
+      },
+    ),
+  )
+
+  Progress { today: :thursday, work }
+}
+
+// Reads back the full week, with something else in place of one part of it.
+fn read_damaged(path: Str, damage: json.Tree) -> Progress {
+  var tree = json.parse(json.encode(full_week())).tree()
+  expect tree.put_at(path.split('/').list(), damage)
+  read_progress(tree.json()) else panic("it's still JSON")
+}
+
+test "whatever is wrong with one day's work, the other days' is untouched" (
+  day: Weekday,
+  damage: json.Sample,
+) {
+  parts = [
+    "", "/sketch", "/sketch/tracks", "/sketch/tracks/1", "/sketch/tracks/1/high", "/sketch/hours",
+    "/sketch/hours/0", "/is_solved", "/seed",
+  ]
+  for part in parts {
+    var found = read_damaged("work/{day.name}{part}", damage.tree()), whole = full_week()
+    found.work.retain((name, _) => name != day.name)
+    whole.work.retain((name, _) => name != day.name)
+    expect found == whole
+  }
+}
+
+test "damage to a piece, a dial or a seed stays where it is" {
+  damage = json.parse(each("-1", "4294967296", "2.5", `"far"`, "null", "[]")).tree()
+  whole = full_week().work["sunday"]
+  (tracks, hours) = (whole.sketch.tracks, whole.sketch.hours)
+
+  expect read_damaged("work/sunday/sketch/tracks/1/low", damage).work["sunday"]
+    == Work { ..whole, sketch: Sketch { tracks: [tracks[0], tracks[2]], hours } }
+  expect read_damaged("work/sunday/sketch/hours/1", damage).work["sunday"]
+    == Work { ..whole, sketch: Sketch { tracks, hours: [1, 0, 3] } }
+  expect read_damaged("work/sunday/is_solved", damage).work["sunday"].sketch == whole.sketch
+  expect not read_damaged("work/sunday/seed", damage).work.has("sunday")
+  expect read_damaged("today", damage) == Progress { ..full_week(), today: :monday }
+}
+
+test "work from before there were Sundays has no seed, and is rescued too" {
+  text =
+    `{"today":"someday","work":{"friday":{"sketch":{"tracks":[],"hours":[4]},"is_solved":true}}}`
+  expect read_progress(text)?.work.get("friday")
+    == Work { sketch: Sketch { hours: [4] }, is_solved: true }
+}
