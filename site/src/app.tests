@@ -340,14 +340,16 @@ test "a Saturday that was saved unsolved, for the order of its pieces, gets its 
   expect tab.texts(css(".solved")) == ["Sat"]
 }
 
-test "a day that was saved in the order of laying is ticked just when its board solves it" (
+test "a saved day is ticked just when its board solves it, whatever tick it was saved with" (
   day: Weekday,
   seed: u32,
   is_a_piece_short: Bool,
   was_ticked: Bool,
+  is_in_order: Bool,
 ) {
   puzzle = week.puzzle_for(day, seed)
-  tracks = puzzle.answer.tracks.reversed()[Int(is_a_piece_short)..]
+  laid = puzzle.answer.tracks.reversed()[Int(is_a_piece_short)..]
+  tracks: List<Track> = if is_in_order { laid.sorted() } else { laid }
   work = Work { sketch: Sketch { ..puzzle.answer, tracks }, is_solved: was_ticked, seed }
   tab = open_with_saved(if day == :monday { :tuesday } else { :monday }, day, work)
   is_ticked = tab.texts(css(".solved")) == [day.label]

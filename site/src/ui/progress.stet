@@ -5,6 +5,7 @@ import ../days/week { Weekday }
 import ../rules/network { Hours, Track }
 import ../rules/plan { Sketch }
 
+// The saved `is_solved` isn't believed, but earlier versions of the page need it.
 pub data Work { sketch: Sketch, is_solved: Bool, seed: u32 = 0 }
 pub Work is Json
 
@@ -54,24 +55,35 @@ pub fn sketch_for(day: Weekday) -> Sketch? { @saved.value.work.get(day.name)?.sk
 
 pub fn seed_for(day: Weekday) -> u32 { @saved.value.work.get(day.name)?.seed else 0 }
 
-pub fn is_solved(day: Weekday) -> Bool { @saved.value.work.get(day.name)?.is_solved == true }
+// Each day's work as this page last booked it.
+var judged = Map<Text, Work>()
+
+pub fn is_solved(day: Weekday) -> Bool { @judged.get(day.name)?.is_solved == true }
 
 pub fn save(day: Weekday, work: Work) {
+  @judged[day.name] = copy work
   @saved.change(it => {
     it.today = day
     it.work[day.name] = copy work
   })
 }
 
-// Work whose pieces are out of order was saved by a page that broke ties between rides by that
-// order, so it may not deserve the tick that it has, or lacks. It's saved in order, once judged.
-task judge_old_work {
+// The work may be damaged, or from a page with other rules, so a tick has to be earned again.
+task judge_saved_work {
+  restart on @saved.value
+
+  @judged.retain((name, work) => is_same_board(work, @saved.value.work.get(name) else return false))
   for day in Weekday.all {
+    // Booking a day takes a moment, so the page gets a turn before each.
+    await sleep(0ms)
+    if @judged.has(day.name) { continue }
     work = @saved.value.work.get(day.name) else continue
-    if work.sketch.tracks == work.sketch.tracks.sorted() { continue }
     puzzle = week.puzzle_for(day, work.seed)
-    plan = puzzle.start.rebuilt(work.sketch)
-    judged = Work { ..work, sketch: plan.sketch(), is_solved: puzzle.book(plan).refused.is_empty() }
-    @saved.change(it => it.work[day.name] = copy judged)
+    refused = puzzle.book(puzzle.start.rebuilt(work.sketch)).refused
+    @judged[day.name] = Work { ..work, is_solved: refused.is_empty() }
   }
+}
+
+fn is_same_board(one: Work, other: Work) -> Bool {
+  one.sketch == other.sketch and one.seed == other.seed
 }

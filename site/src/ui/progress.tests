@@ -51,6 +51,36 @@ test "a save that's cut short opens a fresh week, and its text is set aside" wit
   expect tab.texts(css(".solved")) == ["Mon"] and tab.stored(:local, "progress.unread") == cut
 }
 
+test "a tick that's saved with an empty board isn't believed" with test_tabs {
+  tab = open_with(saved_with_monday(json.encode(Work { sketch: Sketch {}, is_solved: true })))
+  expect summary(tab) == ["72 of 72 to spare", "shut", "0 of 64 on time", "Tue"]
+}
+
+test "a day that loses a piece to damage loses its tick, and keeps the rest" with test_tabs {
+  // This is the piece that leaves Cobnut.
+  monday = json.encode(answer_to(:monday)).replace(`{"low":48,"high":49}`, `{"low":48,"high":260}`)
+  tab = open_with(saved_with_monday(monday))
+  expect summary(tab) == ["17 of 72 to spare", "−8 h", "50 of 64 on time", "Tue"]
+}
+
+test "a tick that turns up while the page is open is judged too" with test_tabs {
+  tab = open_with(saved_with_monday(json.encode(answer_to(:monday))))
+  tab.click("Wed")
+  expect tab.texts(css(".solved")) == ["Mon", "Tue"]
+  unwound = Work { sketch: Sketch { ..answer_to(:monday).sketch, hours: [0] }, is_solved: true }
+  tab.store(:local, "progress", saved_with_monday(json.encode(unwound)))
+  expect tab.texts(css(".solved")) == ["Tue"]
+}
+
+test "with no room to save, the board still works, and its tick is true" with test_tabs {
+  tab = open_with(saved_with_monday(json.encode(answer_to(:monday))))
+  tab.set_storage_full(true)
+  tab.type("Bygone Tunnel", "0")
+  expect summary(tab) == ["16 of 72 to spare", "shut", "0 of 64 on time", "Tue"]
+  tab.click("Undo")
+  expect summary(tab) == ["16 of 72 to spare", "−8 h", "64 of 64 on time", "Mon", "Tue"]
+}
+
 // ## Any damage, anywhere
 
 // Thursday is open, and Sunday's country is No. 6.
