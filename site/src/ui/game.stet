@@ -18,7 +18,7 @@ pub var history = History<Sketch?>.new()
 var draft: Plan? = none
 
 pub live puzzle = week.puzzle_for(@today, @seed)
-live settled = @puzzle.start.rebuilt(@built else @puzzle.start.sketch())
+pub live settled = @puzzle.start.rebuilt(@built else @puzzle.start.sketch())
 pub live plan = @draft else @settled
 pub live timetable = @puzzle.book(@plan)
 pub live traffic = Traffic(@plan, @timetable)
@@ -49,7 +49,7 @@ pub fn build(changed: Plan) {
 }
 
 pub fn set_hours(tunnel: Size, hours: Hours) {
-  var changed = copy @plan
+  var changed = copy @settled
   changed.set_hours(tunnel, hours)
   build(changed)
 }
@@ -69,5 +69,16 @@ pub fn go_forward() {
 }
 
 fn save() {
+  drop_preview()
   progress.save(@today, Work { sketch: @plan.sketch(), is_solved: @is_solved, seed: @seed })
+}
+
+// Another tab may work on the same day. Without this, the next change here would erase its work.
+task follow_other_tabs {
+  restart on progress.sketch_for(@today), progress.seed_for(@today)
+
+  (sketch, number) = (progress.sketch_for(@today) else return, progress.seed_for(@today))
+  if number == @seed and @puzzle.start.rebuilt(sketch) == @settled { return }
+  (@seed, @built, @draft) = (number, sketch, none)
+  @history.clear()
 }

@@ -75,9 +75,9 @@ fn abandon_stroke() {
   game.drop_preview()
 }
 
-// The keyboard or another finger can change the day in the middle of a stroke.
+// The keyboard, another finger or another tab can change the board in the middle of a stroke.
 task end_stale_stroke {
-  restart on game.puzzle
+  restart on game.puzzle, game.settled
 
   abandon_stroke()
 }
