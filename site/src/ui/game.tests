@@ -1,4 +1,4 @@
-import test_tabs { BrowserTab, css, open_tab, wait }
+import test_tabs { BrowserTab, css, open_tab }
 import ../looking { open_page, point, spot }
 
 with test_tabs
@@ -6,6 +6,90 @@ with test_tabs
 // The rail, the dials, the tally and the days that are ticked.
 fn summary(tab: BrowserTab) -> List<Text> {
   tab.texts(css("#rail-left, output, #on-time")) + tab.texts(css(".solved"))
+}
+
+// ## Any run of the controls, against a plain model
+
+type Setting = Int where 0 <= it <= 8
+
+type Move =
+  | wind(is_second: Bool, hours: Setting)
+  | answer
+  | start_over
+  | undo
+  | redo
+  | reload
+  | switch_day
+
+// Every board that the day has had since it was opened, and which of them is on show.
+data Boards { all: List<Sketch>, shown: Int = 0 }
+
+fn Boards.now(self) -> Sketch { @all[@shown] }
+
+fn Boards.change(edit self, board: Sketch) {
+  if board == @now() { return }
+  @all = @all[..@shown + 1] + [board]
+  @shown += 1
+}
+
+test "dials, undo, redo, reloads and changes of day agree with a plain model" (moves: [Move; 8]) {
+  set_time_limit(480s)
+  (days, dials) = ([Weekday.thursday, :friday], ["Bygone Tunnel", "Erstwhile Tunnel"])
+  puzzles = days.map(day => week.puzzle_for(day))
+  var boards = puzzles.map(one => Boards { all: [one.start.sketch()] }), open = 0
+  tab = open_tab("/")
+  tab.click("Thu")
+  for move in moves {
+    (current, before) = (puzzles[open], copy boards[open].now())
+    match move {
+      :wind(is_second, hours) => {
+        var board = copy before
+        board.hours[Int(is_second)] = 0
+        board.hours[Int(is_second)] = min(hours, current.start.budget.hours - board.hours.sum())
+        boards[open].change(board)
+        tab.type(dials[Int(is_second)], "{hours}")
+      }
+      :answer => {
+        boards[open].change(Sketch { ..current.answer, tracks: current.answer.tracks.sorted() })
+        tab.click("Show an answer")
+      }
+      :start_over => {
+        boards[open].change(current.start.sketch())
+        tab.click("Start over")
+      }
+      :undo => {
+        boards[open].shown = max(boards[open].shown - 1, 0)
+        tab.press_in(dials[0], "ctrl+z")
+      }
+      :redo => {
+        boards[open].shown = min(boards[open].shown + 1, boards[open].all.size - 1)
+        tab.press_in(dials[0], "ctrl+shift+z")
+      }
+      :reload => {
+        boards[open] = Boards { all: [before] }
+        tab.reload()
+      }
+      :switch_day => {
+        boards[open] = Boards { all: [before] }
+        open = 1 - open
+        tab.click(css("[role=tab]", text: days[open].label))
+      }
+    }
+
+    (board, rail) = (boards[open].now(), puzzles[open].start.budget.rail)
+    timetables = [0, 1].map(i => puzzles[i].book(puzzles[i].start.rebuilt(boards[i].now())))
+    ordered = puzzles[open].orders.sum(order => order.count)
+    var expected: List<Text> = ["{rail - board.tracks.size} of {rail} to spare"]
+    expected += board.hours.map(hours => if hours == 0 { "shut" } else { "−{hours} h" })
+    expected.push("{timetables[open].bookings.size} of {ordered} on time")
+    for i, day in days {
+      if timetables[i].refused.is_empty() { expected.push(day.label) }
+    }
+
+    expect summary(tab) == expected
+    expect tab.is_disabled("Undo") == (boards[open].shown == 0)
+    expect tab.is_disabled("Redo") == (boards[open].shown == boards[open].all.size - 1)
+  }
 }
 
 // ## Two tabs
