@@ -21,8 +21,17 @@ pub type Stroke {
   pub readonly after: Plan,
   pub readonly is_out_of_rail: Bool = false,
 }
+  // Wherever the pointer goes, it turns no dial, laying lifts nothing, and lifting lays nothing.
+  claim identical(@after.country, @before.country) and @after.budget == @before.budget
+  claim @after.hours == @before.hours
+  claim match @tool {
+    :lay => every track in @before.tracks { @after.tracks.has(track) }
+    :lift => every track in @after.tracks { @before.tracks.has(track) }
+  }
 
 pub fn Stroke.new(tool: Tool, plan: Plan, pointer: Vec2) -> Stroke {
+  claim result.tool == tool and identical(result.before, plan) and identical(result.after, plan)
+
   var stroke = Stroke { tool, pointer, before: plan, after: plan }
   if place_near(plan.country, pointer, 0.9) is some(place) { stroke.places.push(place) }
   stroke
@@ -31,6 +40,8 @@ pub fn Stroke.new(tool: Tool, plan: Plan, pointer: Vec2) -> Stroke {
 // A place has to be passed closely to be taken in, or a straight drag would zigzag. The place where
 // the stroke ends needn't be.
 pub fn Stroke.move_to(edit self, pointer: Vec2, is_end: Bool = false) {
+  claim @tool == old @tool and identical(@before, old @before)
+
   if @tool == :lift {
     @lift_toward(pointer)
   } else if place_near(@before.country, pointer, if is_end { 0.6 } else { 0.42 }) is some(place) {
@@ -42,6 +53,8 @@ pub fn Stroke.move_to(edit self, pointer: Vec2, is_end: Bool = false) {
 
 // Going back a step takes up the last piece.
 fn Stroke.lay_toward(edit self, place: Place) {
+  proved require @tool == :lay
+
   if @places.last() == place { return }
   if @places.get(@places.size - 2) == place {
     _ = @places.pop()
@@ -63,6 +76,8 @@ fn short_way(country: Country, from: Place, to: Place) -> List<Place>? {
 }
 
 fn Stroke.lift_toward(edit self, pointer: Vec2) {
+  proved require @tool == :lift
+
   samples = ((pointer - @pointer).length() * 4).to_int_clamped(1, 200)
   for i in 0..=samples {
     at = @pointer.mix(pointer, F32(i) / F32(samples))
