@@ -16,6 +16,12 @@ pub type Country {
   pub readonly bores: List<Bore>,
   marks: List<u8>,
 } where land.size == place_count and marks.size == place_count
+  // Each tunnel has ends of its own, which a Network insists on.
+  claim every i, one in @bores {
+    one.mouth != one.exit and every j, other in @bores {
+      i == j or (one.mouth != other.mouth and one.exit != other.exit)
+    }
+  }
 
 // A village is marked on a map by its initial.
 const village_names: List<Text> = ["Ashby", "Birchley", "Cobnut", "Dimmock", "Elmstead", "Fernhill"]

@@ -160,6 +160,7 @@ pub spec fn Plan.allows(self, from: Stop, to: Stop) -> Bool {
 }
 
 pub fn Plan.network(self) -> Network {
+  claim never panics
   claim every from: Stop {
     every to: Stop { result.allows(from, to) == @allows(from, to) }
   }

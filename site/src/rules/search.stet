@@ -38,6 +38,8 @@ spec fn is_explored(atlas: Atlas, notes: Notes, level: Int) -> Bool {
   }
 }
 
+spec fn unseen_count(notes: Notes) -> Int { notes.depth.count(depth => depth == unseen) }
+
 // Returns a path to a goal that has the fewest steps, or none if no goal can be reached.
 pub fn shortest_path(atlas: Atlas, start: Stop, is_goal: pure fn(Stop) -> Bool) -> List<Stop>? {
   claim if result is some(path) {
@@ -63,6 +65,10 @@ pub fn shortest_path(atlas: Atlas, start: Stop, is_goal: pure fn(Stop) -> Bool) 
     invariant every stop in 0..stop_count {
       if 0 <= notes.depth[stop] < level { not is_goal(stop) }
     }
+
+    // Each level uses up at least one stop, so the search ends, cycles or not.
+    invariant level + frontier.size + unseen_count(notes) <= stop_count
+    decreases stop_count - level
 
     if frontier.first_where(stop => is_goal(stop)) is some(goal) {
       prove every other: List<Stop> {
@@ -107,12 +113,14 @@ fn spread(
   claim leads_back(atlas, start, notes) and is_frontier(notes, result, level + 1)
   claim is_explored(atlas, notes, level + 1)
   claim only_adds(old notes, notes, level + 1)
+  claim result.size + unseen_count(notes) == unseen_count(old notes)
 
   var found = List<Stop>()
   for i, stop in frontier {
     for next in atlas[stop] {
       invariant leads_back(atlas, start, notes) and is_frontier(notes, found, level + 1)
       invariant only_adds(old notes, notes, level + 1)
+      invariant found.size + unseen_count(notes) == unseen_count(old notes)
       invariant every done in frontier[..i] {
         every seen in atlas[done] { notes.depth[seen] != unseen }
       }
@@ -136,7 +144,7 @@ spec fn only_adds(before: Notes, after: Notes, depth: Int) -> Bool {
 }
 
 fn trace_back(atlas: Atlas, start: Stop, notes: Notes, goal: Stop) -> List<Stop> {
-  proved require leads_back(atlas, start, notes) and notes.depth[goal] >= 0
+  proved require leads_back(atlas, start, notes) and 0 <= notes.depth[goal] < stop_count
   claim is_path(atlas, start, result) and never_repeats(result)
   claim result.size == notes.depth[goal] + 1 and result[result.size - 1] == goal
 

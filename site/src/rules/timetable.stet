@@ -126,6 +126,8 @@ spec fn Timetable.could_be_next(self, parcel: Parcel) -> Bool {
 
 // Books the parcels one at a time, with the earliest deadline first.
 pub fn Timetable.new(network: Network, parcels: [Parcel]) -> Timetable {
+  claim never panics
+  claim terminates
   claim result.network == network
 
   // No parcel is lost or made up.
