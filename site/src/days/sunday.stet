@@ -10,7 +10,15 @@ import ./wilds
 
 const spare_rail = 3
 
+// On this board, none of these orders' parcels is refused.
+spec fn delivers(board: Plan, orders: List<Order>) -> Bool {
+  puzzle = Puzzle { title: "", story: "", orders, start: board, answer: Sketch {} }
+  if puzzle.book(board) returns timetable { timetable.refused.is_empty() }
+}
+
 pub fn new(seed: u32) -> Puzzle {
+  claim delivers(result.start.rebuilt(result.answer), result.orders)
+
   var rng = random.new(seed)
   loop {
     secret = build_railway(edit rng) else continue
@@ -23,7 +31,11 @@ pub fn new(seed: u32) -> Puzzle {
     }
 
     take_orders(edit puzzle, edit rng)
-    if puzzle.orders.size >= 3 { return Puzzle { ..puzzle, start: head_start(puzzle) } }
+    if puzzle.orders.size < 3 { continue }
+
+    start = head_start(puzzle)
+    proof plan.sketches_come_back(puzzle.start, start)
+    return Puzzle { ..puzzle, start }
   }
 }
 
@@ -46,6 +58,10 @@ fn build_railway(edit rng: Rng) -> Plan? {
 // Each village offers an order, and eases its deadline until it fits, but never so far that it
 // could be met without a tunnel.
 fn take_orders(edit puzzle: Puzzle, edit rng: Rng) {
+  proved require puzzle.orders.is_empty()
+  claim identical(puzzle, Puzzle { ..old puzzle, orders: puzzle.orders })
+  claim puzzle.orders.is_empty() or delivers(puzzle.start, puzzle.orders)
+
   var villages = puzzle.start.country.villages.map(village => village.name)
   rng.shuffle(edit villages)
   for i, from in villages {
@@ -60,6 +76,8 @@ fn take_orders(edit puzzle: Puzzle, edit rng: Rng) {
 
 // The player is given the track of the shortest ride, and just one tunnel's hours.
 fn head_start(puzzle: Puzzle) -> Plan {
+  claim identical(result.country, puzzle.start.country) and result.budget == puzzle.start.budget
+
   secret = puzzle.start
   shortest =
     puzzle.book(secret).bookings.min_by(booking => booking.ride.size) else panic("no orders")
