@@ -75,3 +75,22 @@ test "a refused parcel lies at its own village all day, and nowhere else" {
   cobnuts_shelf = center_of(48) + vec2(-1.1, -0.7)
   expect strays.size == 14 and strays.all(acorn => (acorn.at - cobnuts_shelf).length() < 1)
 }
+
+test "every trip through a tunnel is shown once, in that tunnel's color" {
+  traffic = solved_traffic(Weekday.all[each(0..Weekday.all.size)])
+  var expected = List<Passage>()
+  for trip in traffic.trips {
+    ride = trip.booking.ride
+    for i in 1..ride.size {
+      for index, tunnel in traffic.network.tunnels {
+        (entering, leaving) = (ride[i - 1], ride[i])
+        if place_of(leaving) == tunnel.exit
+            and tick_of(entering) - tick_of(leaving) == tunnel.hours * 4 {
+          expected.push(Passage { entering, leaving, color: colors.of_tunnel(index) })
+        }
+      }
+    }
+  }
+
+  expect not expected.is_empty() and traffic.passages == expected
+}
