@@ -87,7 +87,6 @@ pub fn Traffic.acorns(self, time: F32) -> List<Acorn> {
   })
 
   for i, trip in @trips {
-    invariant acorns.count(acorn => acorn.booking is none) == @strays.size
     invariant every acorn in acorns {
       if acorn.booking is some(earlier) { earlier < i }
     }

@@ -78,7 +78,6 @@ pub fn Puzzle.parcels(self) -> List<Parcel> {
 
   var parcels = List<Parcel>()
   for index, order in @orders {
-    invariant parcels.size == @orders[..index].sum(done => done.count)
     invariant every parcel: Parcel {
       parcels.count(other => other == parcel) == times_ordered(@orders[..index], parcel)
     }

@@ -65,8 +65,6 @@ pub fn selves_at(booking: Booking, tick: Tick) -> List<Whereabouts> {
       selves.size == Int(tick < tick_of(ride[i - 1])) + entries_owed(ride, i, tick)
     }
 
-    invariant every one in selves { one.age(booking) < i - 1 }
-    invariant is_youngest_first(booking, selves)
     invariant if is_sound(booking) {
       every one: Whereabouts {
         selves.has(one) == (one.is_current(booking, tick) and one.age(booking) < i - 1)

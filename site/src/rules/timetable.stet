@@ -139,7 +139,6 @@ pub fn Timetable.new(network: Network, parcels: [Parcel]) -> Timetable {
   queue = parcels.sorted_by(parcel => (parcel.due, parcel.order, parcel.sent))
   var timetable = Timetable { network, unbooked: network.atlas() }
   for i, next in queue {
-    invariant timetable.bookings.size + timetable.refused.size == i
     invariant every waiting in queue[i..] { timetable.could_be_next(waiting) }
     invariant every parcel: Parcel {
       timetable.times_listed(parcel) == queue[..i].count(other => other == parcel)

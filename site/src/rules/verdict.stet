@@ -79,6 +79,7 @@ fn EmptyRailway.earliest_arrival(self, parcel: Parcel) -> Tick? {
 
   var low = 0, best = try @arrival_by(parcel, last_tick)
   while low < best {
+    // The earliest arrival is somewhere from `low` to `best`.
     invariant could_arrive(@network, parcel, best) and not could_arrive(@network, parcel, low - 1)
 
     middle = (low + best) / 2
