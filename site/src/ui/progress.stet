@@ -15,11 +15,14 @@ Progress is Json
 
 live saved = storage.slot("progress", Progress {}, from_text: read_progress)
 
-// Damage costs only the piece, the dial or the day that it's in. This is none if it isn't JSON.
+// Damage costs only the piece, the dial or the day that it's in. This is none if no days can be
+// found in the text.
 fn read_progress(text: Str) -> Progress? {
   if json.try_decode<Progress>(text) is some(whole) { return whole }
 
   document = json.parse(text) catch _ { return none }
+  if document.at("work").as_object() is none { return none }
+
   var progress = Progress { today: readable<Weekday>(document.at("today")) else :monday }
   for day in Weekday.all {
     if rescue_work(document.at("work").at(day.name)) is some(work) {

@@ -31,8 +31,9 @@ test "a piece that's off the map is lost, and nothing else is" with test_tabs {
   tab = open_with(saved_with_monday(monday))
   expect summary(tab) == ["16 of 72 to spare", "−8 h", "64 of 64 on time", "Mon", "Tue"]
 
-  // The next save keeps all that was rescued.
+  // The next save keeps all that was rescued, and sets the damaged text aside.
   tab.click("Wed")
+  expect tab.stored(:local, "progress.replaced") == saved_with_monday(monday)
   tab.reload()
   expect tab.texts(css(".solved")) == ["Mon", "Tue"]
 }
@@ -42,13 +43,13 @@ test "a day whose work can't be read starts over, and the others are kept" with 
   expect summary(tab) == ["27 of 72 to spare", "−4 h", "50 of 64 on time", "Tue"]
 }
 
-test "a save that's cut short opens a fresh week, and its text is set aside" with test_tabs {
-  cut = saved_with_monday("\{}").first_bytes(90)
-  tab = open_with(cut)
+test "a save with no days to read opens a fresh week, and its text is set aside" with test_tabs {
+  ruined: Text = each(saved_with_monday("\{}").first_bytes(90), "[]", `{"today":"friday","work":7}`)
+  tab = open_with(ruined)
   expect summary(tab) == ["27 of 72 to spare", "−4 h", "50 of 64 on time"]
   tab.click("Show an answer")
   tab.reload()
-  expect tab.texts(css(".solved")) == ["Mon"] and tab.stored(:local, "progress.unread") == cut
+  expect tab.texts(css(".solved")) == ["Mon"] and tab.stored(:local, "progress.unread") == ruined
 }
 
 test "a tick that's saved with an empty board isn't believed" with test_tabs {
