@@ -43,6 +43,11 @@ test "a day whose work can't be read starts over, and the others are kept" with 
   expect summary(tab) == ["27 of 72 to spare", "−4 h", "50 of 64 on time", "Tue"]
 }
 
+test "a day that has lost its list of pieces starts over, and isn't left bare" with test_tabs {
+  tab = open_with(saved_with_monday(`{"sketch":{"hours":[3]},"is_solved":false}`))
+  expect summary(tab) == ["27 of 72 to spare", "−4 h", "50 of 64 on time", "Tue"]
+}
+
 test "a save with no days to read opens a fresh week, and its text is set aside" with test_tabs {
   ruined: Text = each(saved_with_monday("\{}").first_bytes(90), "[]", `{"today":"friday","work":7}`)
   tab = open_with(ruined)
