@@ -129,6 +129,14 @@ test "whatever is wrong with one day's work, the other days' is untouched" (
   }
 }
 
+test "whichever name is lost from a day's work, it reads the same if another day is damaged too" {
+  name = each("sketch", "tracks", "low", "hours", "is_solved", "seed")
+  text = json.encode(full_week()).replace("\"{name}\"", "\"lost\"")
+  var tree = json.parse(text).tree()
+  expect tree.put_at(["work", "monday"], json.parse("7").tree())
+  expect read_progress(tree.json())?.work.get("sunday") == read_progress(text)?.work.get("sunday")
+}
+
 test "damage to a piece, a dial or a seed stays where it is" {
   damage = json.parse(each("-1", "4294967296", "2.5", `"far"`, "null", "[]")).tree()
   whole = full_week().work["sunday"]
