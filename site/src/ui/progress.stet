@@ -18,7 +18,8 @@ live saved = storage.slot("progress", Progress {}, from_text: read_progress)
 // Damage costs only the piece, the dial or the day that it's in. This is none if no days can be
 // found in the text.
 fn read_progress(text: Str) -> Progress? {
-  if json.try_decode<Progress>(text) is some(whole) { return whole }
+  // Decoding fills in what's missing, so it's only trusted with text that it gives back whole.
+  if json.try_decode<Progress>(text) is some(whole) and json.encode(whole) == text { return whole }
 
   document = json.parse(text) catch _ { return none }
   if document.at("work").as_object() is none { return none }
