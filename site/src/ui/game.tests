@@ -92,6 +92,21 @@ test "dials, undo, redo, reloads and changes of day agree with a plain model" (m
   }
 }
 
+test "a board that an answer or a fresh start replaced can be had back, after leaving the day" {
+  tab = open_tab("/")
+  tab.type("Bygone Tunnel", "6")
+  own = summary(tab)
+  tab.click(each("Show an answer", "Start over"))
+  if each(true, false) {
+    tab.reload()
+  } else {
+    for day in ["Tue", "Mon"] { tab.click(css("[role=tab]", text: day)) }
+  }
+
+  tab.click("Undo")
+  expect summary(tab) == own
+}
+
 // ## Two tabs
 
 test "two tabs on one day show one board, and neither can undo the other's work" {
