@@ -21,8 +21,9 @@ type Move =
   | reload
   | switch_day
 
-// Every board that the day has had since it was opened, and which of them is on show.
-data Boards { all: List<Sketch>, shown: Int = 0 }
+// Every board that undo and redo can reach, and which of them is on show. `replaced` has those of
+// the player's own that a button has done away with.
+data Boards { all: List<Sketch>, shown: Int = 0, replaced: List<Sketch> = [] }
 
 fn Boards.now(self) -> Sketch { @all[@shown] }
 
@@ -30,6 +31,22 @@ fn Boards.change(edit self, board: Sketch) {
   if board == @now() { return }
   @all = @all[..@shown + 1] + [board]
   @shown += 1
+}
+
+// `given` are the puzzle's own boards, which the buttons can always bring back.
+fn Boards.replace(edit self, board: Sketch, given: [Sketch]) {
+  before = copy @now()
+  if not given.has(before) {
+    @replaced = @replaced.filter(other => other != before) + [before]
+  }
+
+  @change(board)
+}
+
+fn Boards.reopen(edit self) {
+  present = copy @now()
+  @all = @replaced.filter(other => other != present) + [present]
+  @shown = @all.size - 1
 }
 
 test "dials, undo, redo, reloads and changes of day agree with a plain model" (moves: [Move; 8]) {
@@ -41,6 +58,8 @@ test "dials, undo, redo, reloads and changes of day agree with a plain model" (m
   tab.click("Thu")
   for move in moves {
     (current, before) = (puzzles[open], copy boards[open].now())
+    answer = Sketch { ..current.answer, tracks: current.answer.tracks.sorted() }
+    given = [current.start.sketch(), answer]
     match move {
       :wind(is_second, hours) => {
         var board = copy before
@@ -50,11 +69,11 @@ test "dials, undo, redo, reloads and changes of day agree with a plain model" (m
         tab.type(dials[Int(is_second)], "{hours}")
       }
       :answer => {
-        boards[open].change(Sketch { ..current.answer, tracks: current.answer.tracks.sorted() })
+        boards[open].replace(answer, given)
         tab.click("Show an answer")
       }
       :start_over => {
-        boards[open].change(current.start.sketch())
+        boards[open].replace(current.start.sketch(), given)
         tab.click("Start over")
       }
       :undo => {
@@ -66,11 +85,11 @@ test "dials, undo, redo, reloads and changes of day agree with a plain model" (m
         tab.press_in(dials[0], "ctrl+shift+z")
       }
       :reload => {
-        boards[open] = Boards { all: [before] }
+        boards[open].reopen()
         tab.reload()
       }
       :switch_day => {
-        boards[open] = Boards { all: [before] }
+        boards[open].reopen()
         open = 1 - open
         tab.click(css("[role=tab]", text: days[open].label))
       }
