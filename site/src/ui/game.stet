@@ -12,12 +12,13 @@ var seed = progress.seed_for(progress.last_day())
 
 // This is none on a first visit to the day.
 var built = progress.sketch_for(progress.last_day())
-pub var history = History<Sketch?>.new()
+pub var history = saved_history(progress.last_day())
 
 // While a stroke is being drawn, the day is booked on this.
 var draft: Plan? = none
 
 pub live puzzle = week.puzzle_for(@today, @seed)
+live answered = @puzzle.start.rebuilt(@puzzle.answer)
 pub live settled = @puzzle.start.rebuilt(@built else @puzzle.start.sketch())
 pub live plan = @draft else @settled
 pub live timetable = @puzzle.book(@plan)
@@ -31,8 +32,17 @@ pub fn open_another_sunday() { begin(:sunday, @seed +% 1, none) }
 
 fn begin(day: Weekday, number: u32, sketch: Sketch?) {
   (@today, @seed, @built, @draft) = (day, number, sketch, none)
-  @history.clear()
   save()
+  @history = saved_history(day)
+}
+
+fn saved_history(day: Weekday) -> History<Sketch?> {
+  var steps = History<Sketch?>.new()
+  for board in progress.earlier_boards(day) {
+    if board != progress.sketch_for(day) { steps.record(board) }
+  }
+
+  steps
 }
 
 pub fn preview(changed: Plan) {
@@ -41,11 +51,11 @@ pub fn preview(changed: Plan) {
 
 pub fn drop_preview() { @draft = none }
 
-pub fn build(changed: Plan) {
+pub fn build(changed: Plan, replaced: Sketch? = none) {
   drop_preview()
   if changed == @settled { return }
   @history.change(edit @built, it => it = changed.sketch())
-  save()
+  save(replaced: replaced)
 }
 
 pub fn set_hours(tunnel: Size, hours: Hours) {
@@ -54,9 +64,15 @@ pub fn set_hours(tunnel: Size, hours: Hours) {
   build(changed)
 }
 
-pub fn start_over() { build(@puzzle.start) }
+pub fn start_over() { replace_board(@puzzle.start) }
 
-pub fn show_answer() { build(@plan.rebuilt(@puzzle.answer)) }
+pub fn show_answer() { replace_board(@answered) }
+
+// One click does this, so a board of the player's own is saved for Undo.
+fn replace_board(given: Plan) {
+  is_own = @settled != @puzzle.start and @settled != @answered
+  build(given, replaced: if is_own { @settled.sketch() } else { none })
+}
 
 pub fn go_back() {
   @history.undo(edit @built)
@@ -68,9 +84,13 @@ pub fn go_forward() {
   save()
 }
 
-fn save() {
+fn save(replaced: Sketch? = none) {
   drop_preview()
-  progress.save(@today, Work { sketch: @plan.sketch(), is_solved: @is_solved, seed: @seed })
+  progress.save(
+    @today,
+    Work { sketch: @plan.sketch(), is_solved: @is_solved, seed: @seed },
+    replaced,
+  )
 }
 
 // Another tab may work on the same day. Without this, the next change here would erase its work.

@@ -5,9 +5,18 @@ import ../days/week { Weekday }
 import ../rules/network { Hours, Track }
 import ../rules/plan { Sketch }
 
-// The saved `is_solved` isn't believed, but earlier versions of the page need it.
-pub data Work { sketch: Sketch, is_solved: Bool, seed: u32 = 0 }
+const max_earlier_boards = 10
+
+// The saved `is_solved` isn't believed, but earlier versions of the page need it. `earlier_boards`
+// were replaced all at once, and are what Undo has when the day is opened again, oldest first.
+pub data Work { sketch: Sketch, is_solved: Bool, seed: u32 = 0, earlier_boards: List<Sketch> = [] }
 pub Work is Json
+
+fn Work.remember(edit self, board: Sketch) {
+  @earlier_boards.retain(other => other != board)
+  @earlier_boards.push(board)
+  if @earlier_boards.size > max_earlier_boards { _ = @earlier_boards.remove(0) }
+}
 
 // `work` is kept under each day's name.
 data Progress { today: Weekday = :monday, work: Map<Text, Work> = Map() }
@@ -34,20 +43,26 @@ fn read_progress(text: Str) -> Progress? {
   progress
 }
 
-// A dial that can't be read is shut. Without its list of pieces or its seed, a day starts over.
+// Without its board or its seed, a day starts over.
 fn rescue_work(work: json.Node) -> Work? {
-  sketch = work.at("sketch")
-  (pieces, dials) =
-    (try sketch.at("tracks").as_list(), sketch.at("hours").as_list() else json.no_items)
   Work {
-    sketch: Sketch {
-      tracks: pieces.filter_map(piece => readable<Track>(piece)),
-      hours: dials.map(dial => readable<Hours>(dial) else 0),
-    },
+    sketch: try rescue_sketch(work.at("sketch")),
     is_solved: work.at("is_solved").as_bool() else false,
     seed: if work.get("seed") is some(seed) { try readable<u32>(seed) } else { 0 },
+    earlier_boards: items_of(work.at("earlier_boards")).filter_map(board => rescue_sketch(board)),
   }
 }
+
+// A dial that can't be read is shut. This is none if there's no list of pieces.
+fn rescue_sketch(sketch: json.Node) -> Sketch? {
+  pieces = try sketch.at("tracks").as_list()
+  Sketch {
+    tracks: pieces.filter_map(piece => readable<Track>(piece)),
+    hours: items_of(sketch.at("hours")).map(dial => readable<Hours>(dial) else 0),
+  }
+}
+
+fn items_of(list: json.Node) -> json.Items { list.as_list() else json.no_items }
 
 fn readable<T: Json + Owned>(part: json.Node) -> T? {
   part.decode<T>() catch _ { return none }
@@ -59,16 +74,27 @@ pub fn sketch_for(day: Weekday) -> Sketch? { @saved.value.work.get(day.name)?.sk
 
 pub fn seed_for(day: Weekday) -> u32 { @saved.value.work.get(day.name)?.seed else 0 }
 
+pub fn earlier_boards(day: Weekday) -> List<Sketch> {
+  @saved.value.work.get(day.name)?.earlier_boards else []
+}
+
 // Each day's work as this page last booked it.
 var judged = Map<Text, Work>()
 
 pub fn is_solved(day: Weekday) -> Bool { @judged.get(day.name)?.is_solved == true }
 
-pub fn save(day: Weekday, work: Work) {
+// `replaced` is a board to add to the day's earlier ones.
+pub fn save(day: Weekday, work: Work, replaced: Sketch?) {
   @judged[day.name] = copy work
   @saved.change(it => {
+    var kept = copy work
+    if it.work.get(day.name) is some(before) and before.seed == work.seed {
+      kept.earlier_boards = copy before.earlier_boards
+    }
+
+    if replaced is some(board) { kept.remember(board) }
     it.today = day
-    it.work[day.name] = copy work
+    it.work[day.name] = kept
   })
 }
 

@@ -87,6 +87,15 @@ test "with no room to save, the board still works, and its tick is true" with te
   expect summary(tab) == ["16 of 72 to spare", "−8 h", "64 of 64 on time", "Mon", "Tue"]
 }
 
+test "the latest ten earlier boards are kept, once each" {
+  var work = answer_to(:monday)
+  for hours in [0, 1, 2, 3, 4, 5, 6, 7, 8, 9, 10, 11, 5] {
+    work.remember(Sketch { hours: [Hours(hours)] })
+  }
+
+  expect work.earlier_boards.map(board => board.hours[0]) == [2, 3, 4, 6, 7, 8, 9, 10, 11, 5]
+}
+
 // ## Any damage, anywhere
 
 // Thursday is open, and Sunday's country is No. 6.
@@ -99,6 +108,7 @@ fn full_week() -> Progress {
         sketch: Sketch { tracks: network.tracks_through([Int(day), 20, 21, 22]), hours: [1, 2, 3] },
         is_solved: Int(day) % 2 == 0,
         seed: if day == :sunday { 5 } else { 0 },
+        earlier_boards: [Sketch { hours: [4] }, Sketch { hours: [5] }],
       },
     ),
   )
@@ -119,7 +129,7 @@ test "whatever is wrong with one day's work, the other days' is untouched" (
 ) {
   parts = [
     "", "/sketch", "/sketch/tracks", "/sketch/tracks/1", "/sketch/tracks/1/high", "/sketch/hours",
-    "/sketch/hours/0", "/is_solved", "/seed",
+    "/sketch/hours/0", "/is_solved", "/seed", "/earlier_boards", "/earlier_boards/0",
   ]
   for part in parts {
     var found = read_damaged("work/{day.name}{part}", damage.tree()), whole = full_week()
@@ -146,6 +156,8 @@ test "damage to a piece, a dial or a seed stays where it is" {
     == Work { ..whole, sketch: Sketch { tracks: [tracks[0], tracks[2]], hours } }
   expect read_damaged("work/sunday/sketch/hours/1", damage).work["sunday"]
     == Work { ..whole, sketch: Sketch { tracks, hours: [1, 0, 3] } }
+  expect read_damaged("work/sunday/earlier_boards/0", damage).work["sunday"]
+    == Work { ..whole, earlier_boards: [Sketch { hours: [5] }] }
   expect read_damaged("work/sunday/is_solved", damage).work["sunday"].sketch == whole.sketch
   expect not read_damaged("work/sunday/seed", damage).work.has("sunday")
   expect read_damaged("today", damage) == Progress { ..full_week(), today: :monday }
