@@ -126,6 +126,28 @@ test "a board that an answer or a fresh start replaced can be had back, after le
   expect summary(tab) == own
 }
 
+test "each Sunday's country keeps its own work, and can be gone back to" {
+  set_time_limit(120s)
+  tab = open_tab("/")
+  tab.click("Sun")
+  tab.type("Bygone Tunnel", "1")
+  first = summary(tab)
+  tab.click("Show an answer")
+  solved = summary(tab)
+  tab.click("Another country")
+  tab.type("Erstwhile Tunnel", "2")
+  second = summary(tab)
+  tab.reload()
+
+  tab.click("Previous country")
+  expect tab.texts(css("h2")) == ["Sunday Special No. 1"] and tab.is_disabled("Previous country")
+  expect summary(tab) == solved
+  tab.click("Undo")
+  expect summary(tab) == first
+  tab.click("Another country")
+  expect summary(tab) == second and tab.is_disabled("Undo")
+}
+
 // ## Two tabs
 
 test "two tabs on one day show one board, and neither can undo the other's work" {
