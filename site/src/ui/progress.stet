@@ -22,6 +22,26 @@ fn Work.remember(edit self, board: Sketch) {
 data Progress { today: Weekday = :monday, work: Map<Text, Work> = Map() }
 Progress is Json
 
+// What has been done in the Sunday's country that has this seed.
+fn Progress.sunday(self, seed: u32) -> Work? {
+  if @work.get(Weekday.sunday.name) is some(open) and open.seed == seed { open } else { none }
+}
+
+// Opens the day, with this as its work. No other day or country loses any.
+fn Progress.put(edit self, day: Weekday, work: Work) {
+  claim @today == day and @work.get(day.name) == work
+  claim every other: Weekday {
+    other == day or @work.get(other.name) == (old self).work.get(other.name)
+  }
+
+  claim every seed: u32 {
+    (day == :sunday and seed == work.seed) or @sunday(seed) == (old self).sunday(seed)
+  }
+
+  @today = day
+  @work[day.name] = work
+}
+
 live saved = storage.slot("progress", Progress {}, from_text: read_progress)
 
 // Damage costs only the piece, the dial or the day that it's in. This is none if no days can be
@@ -93,8 +113,7 @@ pub fn save(day: Weekday, work: Work, replaced: Sketch?) {
     }
 
     if replaced is some(board) { kept.remember(board) }
-    it.today = day
-    it.work[day.name] = kept
+    it.put(day, kept)
   })
 }
 
