@@ -8,7 +8,7 @@ import ../rules/verdict
 import ./progress { Work }
 
 pub var today = progress.last_day()
-var seed = progress.seed_for(progress.last_day())
+pub var seed = progress.seed_for(progress.last_day())
 
 // This is none on a first visit to the day.
 var built = progress.sketch_for(progress.last_day())
@@ -28,7 +28,7 @@ pub live is_solved = @timetable.refused.is_empty()
 
 pub fn open_day(day: Weekday) { begin(day, progress.seed_for(day), progress.sketch_for(day)) }
 
-pub fn open_another_sunday() { begin(:sunday, @seed +% 1, none) }
+pub fn open_sunday(number: u32) { begin(:sunday, number, progress.sunday_sketch(number)) }
 
 fn begin(day: Weekday, number: u32, sketch: Sketch?) {
   (@today, @seed, @built, @draft) = (day, number, sketch, none)

@@ -1,6 +1,7 @@
 .panel { margin: 0; flex: 1 1 auto; display: flex; flex-direction: column; gap: 0.9rem; padding: 0.3rem 1rem; overflow-y: auto; }
 hgroup { display: grid; gap: 0.3rem; }
 hgroup p { grid-area: 2 / 1; min-height: 5.8em; margin: 0; font-size: 0.93em; line-height: 1.4; }
+.countries { display: grid; grid-template-columns: 1fr 1fr; gap: 0.4rem; }
 
 h3 { display: flex; justify-content: space-between; margin: 0 0 0.35rem; font-size: 0.85em; color: var(--cream); }
 h3 span { font-weight: 400; color: var(--muted-foreground); }

@@ -16,7 +16,12 @@ pub view Panel() {
       if game.is_solved { <Stamp/> }
     </hgroup>
     if game.today == :sunday {
-      <button on.click={game.open_another_sunday()}>"Another country"</button>
+      <div class="countries">
+        <button disabled={game.seed == 0} on.click={game.open_sunday(game.seed - 1)}>
+          "Previous country"
+        </button>
+        <button on.click={game.open_sunday(game.seed +% 1)}>"Another country"</button>
+      </div>
     }
     <section>
       <h3>

@@ -18,13 +18,20 @@ fn Work.remember(edit self, board: Sketch) {
   if @earlier_boards.size > max_earlier_boards { _ = @earlier_boards.remove(0) }
 }
 
-// `work` is kept under each day's name.
-data Progress { today: Weekday = :monday, work: Map<Text, Work> = Map() }
+// `work` is kept under each day's name. Sunday's is that of the country that's open, and the rest
+// are in `other_sundays`.
+data Progress {
+  today: Weekday = :monday,
+  work: Map<Text, Work> = Map(),
+  other_sundays: List<Work> = [],
+}
+
 Progress is Json
 
 // What has been done in the Sunday's country that has this seed.
 fn Progress.sunday(self, seed: u32) -> Work? {
-  if @work.get(Weekday.sunday.name) is some(open) and open.seed == seed { open } else { none }
+  if @work.get(Weekday.sunday.name) is some(open) and open.seed == seed { return open }
+  @other_sundays.first_where(other => other.seed == seed)
 }
 
 // Opens the day, with this as its work. No other day or country loses any.
@@ -36,6 +43,11 @@ fn Progress.put(edit self, day: Weekday, work: Work) {
 
   claim every seed: u32 {
     (day == :sunday and seed == work.seed) or @sunday(seed) == (old self).sunday(seed)
+  }
+
+  if day == :sunday {
+    if @work.get(day.name) is some(open) { @other_sundays.insert(0, open) }
+    @other_sundays.retain(other => other.seed != work.seed)
   }
 
   @today = day
@@ -60,6 +72,8 @@ fn read_progress(text: Str) -> Progress? {
     }
   }
 
+  progress.other_sundays =
+    items_of(document.at("other_sundays")).filter_map(one => rescue_work(one))
   progress
 }
 
@@ -92,6 +106,8 @@ pub fn last_day() -> Weekday { @saved.value.today }
 
 pub fn sketch_for(day: Weekday) -> Sketch? { @saved.value.work.get(day.name)?.sketch }
 
+pub fn sunday_sketch(seed: u32) -> Sketch? { @saved.value.sunday(seed)?.sketch }
+
 pub fn seed_for(day: Weekday) -> u32 { @saved.value.work.get(day.name)?.seed else 0 }
 
 pub fn earlier_boards(day: Weekday) -> List<Sketch> {
@@ -107,11 +123,8 @@ pub fn is_solved(day: Weekday) -> Bool { @judged.get(day.name)?.is_solved == tru
 pub fn save(day: Weekday, work: Work, replaced: Sketch?) {
   @judged[day.name] = copy work
   @saved.change(it => {
-    var kept = copy work
-    if it.work.get(day.name) is some(before) and before.seed == work.seed {
-      kept.earlier_boards = copy before.earlier_boards
-    }
-
+    before = if day == :sunday { it.sunday(work.seed) } else { it.work.get(day.name) }
+    var kept = Work { ..work, earlier_boards: before?.earlier_boards else [] }
     if replaced is some(board) { kept.remember(board) }
     it.put(day, kept)
   })

@@ -98,7 +98,7 @@ test "the latest ten earlier boards are kept, once each" {
 
 // ## Any damage, anywhere
 
-// Thursday is open, and Sunday's country is No. 6.
+// Thursday is open, Sunday's country is No. 6, and there's work on Nos. 2 and 3 too.
 fn full_week() -> Progress {
   work = Map.of(
     Weekday.all,
@@ -113,7 +113,8 @@ fn full_week() -> Progress {
     ),
   )
 
-  Progress { today: :thursday, work }
+  other_sundays = [u32(1), 2].map(seed => Work { ..work["sunday"], seed })
+  Progress { today: :thursday, work, other_sundays }
 }
 
 // Reads back the full week, with something else in place of one part of it.
@@ -161,6 +162,15 @@ test "damage to a piece, a dial or a seed stays where it is" {
   expect read_damaged("work/sunday/is_solved", damage).work["sunday"].sketch == whole.sketch
   expect not read_damaged("work/sunday/seed", damage).work.has("sunday")
   expect read_damaged("today", damage) == Progress { ..full_week(), today: :monday }
+}
+
+test "damage to one of the other Sundays costs no more than that one" (damage: json.Sample) {
+  for part in ["", "/sketch", "/sketch/tracks/1", "/seed"] {
+    var found = read_damaged("other_sundays/1{part}", damage.tree()), whole = full_week()
+    found.other_sundays.truncate(1)
+    whole.other_sundays.truncate(1)
+    expect found == whole
+  }
 }
 
 test "work from before there were Sundays has no seed, and is rescued too" {
