@@ -96,6 +96,23 @@ test "the latest ten earlier boards are kept, once each" {
   expect work.earlier_boards.map(board => board.hours[0]) == [2, 3, 4, 6, 7, 8, 9, 10, 11, 5]
 }
 
+// ## A tab that hasn't yet heard of another's save
+
+// This tab is on `day`, and doesn't know that another has solved Monday.
+fn open_behind(day: Weekday) -> BrowserTab {
+  tab = open_with(json.encode(Progress { today: day }))
+  tab.store(:local, "progress", saved_with_monday(json.encode(answer_to(:monday))), is_heard: false)
+  tab
+}
+
+test "opening a day, or an undo with nothing to undo, leaves the other tab's board" with test_tabs {
+  day = each(Weekday.monday, :wednesday)
+  tab = open_behind(day)
+  if day == :monday { tab.press("ctrl+z") } else { tab.click(css("[role=tab]", text: "Mon")) }
+  tab.reload()
+  expect summary(tab) == ["16 of 72 to spare", "−8 h", "64 of 64 on time", "Mon", "Tue"]
+}
+
 // ## Any damage, anywhere
 
 // Thursday is open, Sunday's country is No. 6, and there's work on Nos. 2 and 3 too.
