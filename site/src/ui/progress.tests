@@ -113,6 +113,24 @@ test "opening a day, or an undo with nothing to undo, leaves the other tab's boa
   expect summary(tab) == ["16 of 72 to spare", "−8 h", "64 of 64 on time", "Mon", "Tue"]
 }
 
+test "whatever is done in such a tab, the other's board is on show or can be undone to"
+    with test_tabs {
+  tab = open_behind(:monday)
+  for _ in 0..2 {
+    match each("dial", "undo", "redo", "restart", "away") {
+      "dial" => tab.type("Bygone Tunnel", "2")
+      "undo" => tab.press("ctrl+z")
+      "redo" => tab.press("ctrl+shift+z")
+      "restart" => tab.click("Start over")
+      else => for day in ["Wed", "Mon"] { tab.click(css("[role=tab]", text: day)) }
+    }
+  }
+
+  tab.reload()
+  while not tab.is_disabled("Undo") and tab.count(css("#praise")) == 0 { tab.click("Undo") }
+  expect tab.count(css("#praise")) == 1
+}
+
 // ## Any damage, anywhere
 
 // Thursday is open, Sunday's country is No. 6, and there's work on Nos. 2 and 3 too.
