@@ -26,14 +26,17 @@ pub live traffic = Traffic(@plan, @timetable)
 pub live verdicts = verdict.judge(@timetable, @puzzle.orders.size)
 pub live is_solved = @timetable.refused.is_empty()
 
-pub fn open_day(day: Weekday) { begin(day, progress.seed_for(day), progress.sketch_for(day)) }
-
-pub fn open_sunday(number: u32) { begin(:sunday, number, progress.sunday_sketch(number)) }
-
-fn begin(day: Weekday, number: u32, sketch: Sketch?) {
-  (@today, @seed, @built, @draft) = (day, number, sketch, none)
-  save()
+// This saves no board, since another tab may have a newer one.
+pub fn open_day(day: Weekday) {
+  progress.open_day(day)
+  (@today, @seed, @built, @draft) = (day, progress.seed_for(day), progress.sketch_for(day), none)
   @history = saved_history(day)
+}
+
+pub fn open_sunday(number: u32) {
+  (@seed, @built) = (number, progress.sunday_sketch(number))
+  save()
+  @history = saved_history(:sunday)
 }
 
 fn saved_history(day: Weekday) -> History<Sketch?> {
@@ -75,13 +78,11 @@ fn replace_board(given: Plan) {
 }
 
 pub fn go_back() {
-  @history.undo(edit @built)
-  save()
+  if @history.undo(edit @built) { save() }
 }
 
 pub fn go_forward() {
-  @history.redo(edit @built)
-  save()
+  if @history.redo(edit @built) { save() }
 }
 
 fn save(replaced: Sketch? = none) {

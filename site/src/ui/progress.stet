@@ -34,6 +34,10 @@ fn Progress.sunday(self, seed: u32) -> Work? {
   @other_sundays.first_where(other => other.seed == seed)
 }
 
+fn Progress.work_on(self, day: Weekday, seed: u32) -> Work? {
+  if day == :sunday { @sunday(seed) } else { @work.get(day.name) }
+}
+
 // Opens the day, with this as its work. No other day or country loses any.
 fn Progress.put(edit self, day: Weekday, work: Work) {
   claim @today == day and @work.get(day.name) == work
@@ -119,12 +123,20 @@ var judged = Map<Text, Work>()
 
 pub fn is_solved(day: Weekday) -> Bool { @judged.get(day.name)?.is_solved == true }
 
-// `replaced` is a board to add to the day's earlier ones.
+pub fn open_day(day: Weekday) { @saved.change(it => it.today = day) }
+
+// `replaced` is a board to add to the day's earlier ones. So is any that another tab has saved
+// without this one hearing of it.
 pub fn save(day: Weekday, work: Work, replaced: Sketch?) {
   @judged[day.name] = copy work
+  known = copy @saved.value.work_on(day, work.seed)?.sketch
   @saved.change(it => {
-    before = if day == :sunday { it.sunday(work.seed) } else { it.work.get(day.name) }
-    var kept = Work { ..work, earlier_boards: before?.earlier_boards else [] }
+    var kept = copy work
+    if it.work_on(day, work.seed) is some(before) {
+      kept.earlier_boards = copy before.earlier_boards
+      if before.sketch != known { kept.remember(before.sketch) }
+    }
+
     if replaced is some(board) { kept.remember(board) }
     it.put(day, kept)
   })

@@ -117,6 +117,8 @@ test "whatever is done in such a tab, the other's board is on show or can be und
     with test_tabs {
   tab = open_behind(:monday)
   for _ in 0..2 {
+    // Once the other's board is on show, the tab has caught up, and may change it.
+    if tab.count(css("#praise")) == 1 { break }
     match each("dial", "undo", "redo", "restart", "away") {
       "dial" => tab.type("Bygone Tunnel", "2")
       "undo" => tab.press("ctrl+z")
