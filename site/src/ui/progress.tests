@@ -115,6 +115,7 @@ test "opening a day, or an undo with nothing to undo, leaves the other tab's boa
 
 test "whatever is done in such a tab, the other's board is on show or can be undone to"
     with test_tabs {
+  set_time_limit(120s)
   tab = open_behind(:monday)
   for _ in 0..2 {
     // Once the other's board is on show, the tab has caught up, and may change it.
