@@ -1,0 +1,41 @@
+import test_tabs { BrowserTab, css, wait }
+import ../looking { open_page, pixel_at, point, spot }
+
+with test_tabs
+
+const untouched = "27 of 72 to spare"
+
+fn rail_left(tab: BrowserTab) -> Text { tab.texts(css("#rail-left"))[0] }
+
+// Follows an acorn until the map has closed in on it.
+fn close_in(tab: BrowserTab) {
+  tab.click("Ledger")
+  tab.click("Follow the 03:00 Ashby → Birchley")
+  wait(1500ms)
+}
+
+test "a double click that stops following an acorn lays no track" {
+  set_time_limit(480s)
+  tab = open_page()
+  tab.set_frame_rate(20)
+  close_in(tab)
+  tab.point_at(css("#map"), 600.0, 250.0)
+  for _ in 0..2 {
+    tab.pointer_down()
+    wait(100ms)
+    tab.pointer_up()
+    wait(100ms)
+  }
+
+  expect rail_left(tab) == untouched
+}
+
+test "a mouse that passes over the map doesn't draw with a finger that's resting on it" {
+  set_time_limit(480s)
+  tab = open_page()
+  cobnut = pixel_at(tab, spot(8, 2))
+  tab.finger_down(css("#map"), cobnut.x, cobnut.y)
+  point(tab, spot(13, 2))
+  tab.finger_up()
+  expect rail_left(tab) == untouched
+}
