@@ -39,3 +39,36 @@ test "a mouse that passes over the map doesn't draw with a finger that's resting
   tab.finger_up()
   expect rail_left(tab) == untouched
 }
+
+// Slides a finger between these pixels just as the map begins to draw back, and returns what's then
+// saved. It's undone afterward.
+fn built_by(tab: BrowserTab, pixels: [(F64, F64)], is_disturbed: Bool) -> Text? {
+  tab.type("Time of day", "180")
+  close_in(tab)
+  tab.click("Stop following")
+  tab.finger_down(css("#map"), pixels[0].0, pixels[0].1)
+  for (x, y) in pixels {
+    if is_disturbed {
+      wait(200ms)
+      tab.point_at(css("#map"), 700.0, 400.0)
+    }
+
+    tab.finger_move(css("#map"), x, y)
+  }
+
+  tab.finger_up()
+  saved = tab.stored(:local, "progress")
+  expect rail_left(tab) != untouched
+  tab.click("Undo")
+  wait(1s)
+  saved
+}
+
+test "a drag builds the same, however long it takes and whatever another pointer does" {
+  set_time_limit(480s)
+  tab = open_page()
+  tab.set_frame_rate(10)
+  tab.click(each("Lay", "Lift"))
+  pixels = [(300.0, 200.0), (360.0, 330.0), (520.0, 330.0)]
+  expect built_by(tab, pixels, true) == built_by(tab, pixels, false)
+}
