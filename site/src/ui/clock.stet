@@ -4,6 +4,7 @@ import ../rules/playback { Heading, Playback }
 import ../rules/timetable { Booking }
 import ./camera
 import ./game
+import ./pointer
 
 // The page opens at an hour when the lines are busy.
 const opening_tick = 9 * ticks_per_hour
@@ -37,6 +38,8 @@ task keep_time {
     seconds = min(frame - last_frame, 100.0) / 1000.0
     last_frame = frame
     @now.advance(seconds)
-    camera.advance(F32(seconds))
+
+    // Land that slid under the pointer would be taken for a drag.
+    if not pointer.is_drawing { camera.advance(F32(seconds)) }
   }
 }

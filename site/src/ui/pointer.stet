@@ -14,6 +14,7 @@ pub var hover: Vec2? = none
 
 var pointers = gestures.Pointers.new()
 var drawing: Stroke? = none
+pub live is_drawing = @drawing is not none
 
 // The trip of the acorn that was pressed on, which may have rolled on by the time it's let go.
 var pressed: Size? = none
@@ -39,7 +40,10 @@ pub fn press(event: PointerEvent) {
 
 pub fn move(event: PointerEvent) {
   @hover = point_of(event)
-  if @pointers.move(event) is some(motion) and motion.pointer_count > 1 { camera.move(motion) }
+
+  // A pointer that isn't down, or whose press may still be a tap, draws nothing.
+  motion = @pointers.move(event) else return
+  if motion.pointer_count > 1 { camera.move(motion) }
   if edit @drawing is some(line) {
     line.move_to(point_of(event))
     game.preview(line.after)
@@ -48,6 +52,7 @@ pub fn move(event: PointerEvent) {
 
 pub fn release(event: PointerEvent) {
   is_tap = @pointers.lift(event)
+  if @pointers.count() > 0 { return }
   if is_tap and @pressed is some(trip) and game.timetable.bookings.get(trip) is some(booking) {
     abandon_stroke()
     return clock.follow(booking)
