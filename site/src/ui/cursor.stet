@@ -1,0 +1,1 @@
+// Builds on the map from the keyboard.
