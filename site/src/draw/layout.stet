@@ -50,7 +50,7 @@ pub fn Viewport.closing_in(self, at: Vec2, closeness: F32) -> Viewport {
   closer
 }
 
-fn Viewport.look_at(edit self, at: Vec2) {
+pub fn Viewport.look_at(edit self, at: Vec2) {
   leeway = framed_size * (1 - 1 / @zoom) / 2
   @center = at.max(middle - leeway).min(middle + leeway)
 }

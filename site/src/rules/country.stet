@@ -73,20 +73,7 @@ pub fn Country.is_open(self, place: Place) -> Bool { @land[place] is :meadow | :
 
 // A shortest chain of open places from one to another, with both ends.
 pub fn Country.way(self, from: Place, to: Place) -> List<Place>? {
-  var onward = Map<Place, Place>(), queue = Deque<Place>()
-  onward[to] = to
-  queue.push_back(to)
-  while queue.pop_front() is some(place) and not onward.has(from) {
-    for next in grid.neighbors(place) {
-      if onward.has(next) or not @is_open(next) { continue }
-      onward[next] = place
-      queue.push_back(next)
-    }
-  }
-
-  var way: List<Place> = [from]
-  while way.last() is some(place) and place != to { way.push(try onward.get(place)) }
-  way
+  grid.way(from, to, (place, _) => @is_open(place))
 }
 
 pub fn Country.name_of(self, place: Place) -> Text {

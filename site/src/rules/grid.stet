@@ -43,3 +43,21 @@ pub fn neighbors(place: Place) -> List<Place> {
 
   found
 }
+
+// A shortest chain of neighbors from one place to another, with both ends.
+pub fn way(from: Place, to: Place, can_step: pure fn(Place, Place) -> Bool) -> List<Place>? {
+  var onward = Map<Place, Place>(), queue = Deque<Place>()
+  onward[to] = to
+  queue.push_back(to)
+  while queue.pop_front() is some(place) and not onward.has(from) {
+    for next in neighbors(place) {
+      if onward.has(next) or not can_step(next, place) { continue }
+      onward[next] = place
+      queue.push_back(next)
+    }
+  }
+
+  var chain: List<Place> = [from]
+  while chain.last() is some(place) and place != to { chain.push(try onward.get(place)) }
+  chain
+}

@@ -31,3 +31,7 @@ pub fn move(motion: Motion) {
   (pixel, shift) = (vec2(F32(motion.x), F32(motion.y)), vec2(F32(motion.dx), F32(motion.dy)))
   @chosen.drag(pixel - shift, pixel, F32(motion.scale))
 }
+
+pub fn zoom(scale: F32) { @chosen.drag(@chosen.size / 2, @chosen.size / 2, scale) }
+
+pub fn look_at(at: Vec2) { @chosen.look_at(at) }

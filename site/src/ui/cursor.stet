@@ -1,1 +1,107 @@
-// Builds on the map from the keyboard.
+// Builds on the map from the keyboard. Enter marks where a stroke begins, the arrows stretch it,
+// and Enter builds it.
+import extra/gestures
+import widgets/shortcuts { Command }
+import ../draw/layout { center_of }
+import ../draw/lights
+import ../rules/grid { Place, column_of, row_of }
+import ./camera
+import ./clock
+import ./game
+import ./pointer
+import ./stroke { Stroke, Tool }
+
+pub type Action = step(east: Int, south: Int) | mark | mark_to_lift | cancel
+
+pub const commands: List<Command<Action>> = [
+  Command { id: :step(-1, 0), label: "West", keys: "left" },
+  Command { id: :step(1, 0), label: "East", keys: "right" },
+  Command { id: :step(0, -1), label: "North", keys: "up" },
+  Command { id: :step(0, 1), label: "South", keys: "down" },
+  Command { id: :mark, label: "Begin or end a line", keys: "enter" },
+  Command { id: :mark_to_lift, label: "Begin a line to lift", keys: "shift+enter" },
+  Command { id: :cancel, label: "Give up the line", keys: "escape" },
+]
+
+// Where a stroke began, and what it does.
+data Anchor { place: Place, tool: Tool }
+
+var listener = shortcuts.Listener()
+var anchor: Anchor? = none
+
+// This is none until the cursor has been moved, so that it begins at the first village.
+var moved_to: Place? = none
+
+// The map also has the focus after a click, which is no reason to show the cursor.
+pub var is_shown = false
+
+live place = @moved_to else game.settled.country.villages[0].place
+
+pub live markers = if @is_shown { lights.pegs(game.settled.country, @place) } else { [] }
+
+pub live prompt = match @anchor?.tool {
+  none =>
+    "The arrows move the ring, and + and − zoom. Enter begins a line, and Shift+Enter one to lift."
+  some(tool) => "Move to the other end. Enter {tool.name}s the line, and Escape gives it up."
+}
+
+pub fn show() {
+  @is_shown = true
+  camera.look_at(center_of(@place))
+}
+
+pub fn hide() {
+  @is_shown = false
+  abandon_stroke()
+}
+
+pub fn press(event: KeyEvent) {
+  if @listener.press(event, commands) is some(chosen) {
+    run(chosen, event)
+  } else {
+    motion = gestures.key(event, 1.0, 1.0) else return
+    camera.zoom(F32(motion.scale))
+  }
+
+  clock.stop_following()
+
+  // Someone who has clicked an acorn presses Escape too, and doesn't want the cursor.
+  if event.key != "Escape" { show() }
+}
+
+fn run(chosen: Action, event: KeyEvent) {
+  match chosen {
+    :step(east, south) => {
+      @moved_to = grid.place_at(column_of(@place) + east, row_of(@place) + south) else @place
+      if stretched() is some(line) { game.preview(line.after) }
+    }
+    :mark => mark(pointer.tool, event)
+    :mark_to_lift => mark(:lift, event)
+    :cancel => abandon_stroke()
+  }
+}
+
+fn mark(tool: Tool, event: KeyEvent) {
+  if event.repeat { return }
+  if stretched() is some(line) {
+    @anchor = none
+    pointer.finish(line)
+  } else {
+    @anchor = Anchor { place: @place, tool }
+  }
+}
+
+fn stretched() -> Stroke? {
+  @anchor.map(begun => Stroke.between(begun.tool, game.settled, begun.place, @place))
+}
+
+fn abandon_stroke() {
+  if @anchor.take() is not none { game.drop_preview() }
+}
+
+// Undo or another tab can change the board in the middle of a stroke.
+task end_stale_stroke {
+  restart on game.puzzle, game.settled
+
+  abandon_stroke()
+}

@@ -1,6 +1,7 @@
 import json
 import test_tabs { BrowserTab, css, open_tab }
 import ../days/monday
+import ../looking { brightness, look, open_page, redraw, show_time, spot }
 import ../rules/grid { Place, column_of, row_of }
 import ../rules/network { Track }
 import ../rules/plan { Sketch }
@@ -55,4 +56,58 @@ test "each of a place's six pieces can be laid by itself, and lifted from among 
       expect saved_tracks(tab) == expected.sorted()
     }
   }
+}
+
+test "lifting follows the line around its bends, and so does Enter with the Lift tool" {
+  tab = open_tab("/")
+  tab.click("Lift")
+
+  // It's seventeen pieces from Ashby to the tunnel's mouth, whose yard also has Elmstead's line.
+  press_keys(tab, "enter right*15 enter")
+  expect summary(tab) == ["44 of 72 to spare", "18 of 64 on time"]
+  tab.click("Undo")
+  expect summary(tab) == ["27 of 72 to spare", "50 of 64 on time"]
+}
+
+test "a line that's given up, left, or overtaken by an undo builds nothing" {
+  tab = open_tab("/")
+  tab.type("Bygone Tunnel", "5")
+  press_keys(tab, "up*2 right*6 enter right*5")
+  expect summary(tab)[0] == "22 of 72 to spare"
+  press_keys(tab, each("escape", "tab", "ctrl+z"))
+  expect summary(tab)[0] == "27 of 72 to spare"
+  press_keys(tab, "enter")
+  expect summary(tab)[0] == "27 of 72 to spare"
+}
+
+test "the keys zoom the map, which keeps the cursor's ring in view" {
+  set_time_limit(480s)
+  tab = open_page()
+  show_time(tab, 1)
+  (ashby, fernhill) = (css(".sign", text: "Ashby"), css(".sign", text: "Fernhill"))
+  (ring, map) = (spot(3, 4, south: 0.36), tab.bounding_box(css("#map")))
+  unlit = brightness(look(tab, ring))
+  tab.press_in("Help", "tab")
+  expect tab.has_text(css(".prompt"), "The arrows move the ring")
+  press_keys(tab, "right")
+  redraw(tab)
+  expect brightness(look(tab, ring)) > unlit + 60
+
+  press_keys(tab, "+*6")
+  expect tab.bounding_box(ashby).overlaps(map) and not tab.bounding_box(fernhill).overlaps(map)
+  press_keys(tab, "right*10 down*9")
+  expect tab.bounding_box(fernhill).overlaps(map) and not tab.bounding_box(ashby).overlaps(map)
+  press_keys(tab, "-*6")
+  expect [ashby, fernhill].all(sign => tab.bounding_box(sign).overlaps(map))
+}
+
+test "Escape on the map stops following an acorn, and doesn't bring up the cursor" {
+  tab = open_tab("/")
+  tab.click("Ledger")
+  tab.click("Follow the 03:00 Ashby → Birchley")
+  expect tab.is_visible("Stop following")
+  press_keys(tab, "escape")
+  expect not tab.is_visible("Stop following") and tab.count(css(".prompt")) == 0
+  press_keys(tab, "up")
+  expect tab.count(css(".prompt")) == 1
 }

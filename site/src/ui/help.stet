@@ -1,10 +1,12 @@
 // How to play.
 import widgets/dialog
 import widgets/shortcuts
+import ./cursor
 import ./keys
 
 const advice: List<Text> = [
   "Drag on the map to lay track, and drag with Lift to take it up. The wheel or a pinch zooms.",
+  "To build from the keyboard, tab to the map. There, + and − zoom.",
   "A piece of track takes a quarter of an hour, and holds one acorn in each direction. A line turns "
     + "red while it's booked solid. Acorns can only wait at a village.",
   "An acorn that goes into a tunnel comes out of its other end earlier, by the hours on its dial. "
@@ -25,7 +27,11 @@ pub view Help(on.close) {
       <ul class="advice">
         for line in advice { <li>{line}</li> }
       </ul>
-      <shortcuts.Sheet commands={keys.commands}/>
+      <div>
+        <shortcuts.Sheet commands={keys.commands}/>
+        <h3>"After tabbing to the map"</h3>
+        <shortcuts.Sheet commands={cursor.commands}/>
+      </div>
     </div>
   </dialog.Dialog>
 }

@@ -1,6 +1,8 @@
 .map { grid-area: map; position: relative; overflow: clip; user-select: none; container-type: size; }
 canvas { position: absolute; width: 100%; height: 100%; touch-action: none; cursor: crosshair; }
 .over-acorn { cursor: pointer; }
+canvas:focus-visible { outline-offset: -2px; }
+.prompt { position: absolute; inset: auto 0 0; margin: 0; text-align: center; background: rgb(18 26 36 / 0.8); pointer-events: none; }
 .no-gpu { position: absolute; inset: 45% 0; text-align: center; }
 
 .sign {

@@ -8,6 +8,7 @@ import ../draw/lights { Glow }
 import ../draw/scene { Cue, Scene }
 import ./camera
 import ./clock
+import ./cursor
 import ./device
 import ./game
 import ./pointer
@@ -15,7 +16,7 @@ import ./stroke
 
 var screen: HTMLCanvasElement? = none
 
-live markers = pegs_under(pointer.hover) else []
+live markers = cursor.markers + (pegs_under(pointer.hover) else [])
 live hovered = trip_under(pointer.hover)
 
 fn trip_under(at: Vec2?) -> Size? { game.traffic.trip_at(try at, F32(clock.now.time)) }
@@ -48,10 +49,17 @@ pub view MapView() {
     <canvas
       id="map"
       class.over-acorn={@hovered is not none}
-      role="img"
+      role="application"
       aria-label="A map of the railway, with acorns riding on it"
+      tabindex="0"
       on.mount={@screen = element}
-      on.pointerdown={pointer.press(event)}
+      on.keydown={cursor.press(event)}
+      on.keyup={if event.key == "Tab" { cursor.show() }}
+      on.blur={cursor.hide()}
+      on.pointerdown={
+        cursor.hide()
+        pointer.press(event)
+      }
       on.pointermove={pointer.move(event)}
       on.pointerup={pointer.release(event)}
       on.pointercancel={pointer.cancel(event)}
@@ -60,6 +68,7 @@ pub view MapView() {
       on.contextmenu={event.prevent_default()}
     ></canvas>
     if device.has_gpu == true { <Signs/> }
+    if cursor.is_shown { <p class="prompt" role="status">{cursor.prompt}</p> }
     if device.has_gpu == false { <p class="no-gpu">"This page needs WebGPU."</p> }
   </section>
 }

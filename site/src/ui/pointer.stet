@@ -60,6 +60,10 @@ pub fn release(event: PointerEvent) {
 
   var line = @drawing.take() else return
   line.move_to(point_of(event), is_end: true)
+  finish(line)
+}
+
+pub fn finish(line: Stroke) {
   game.build(line.after)
   if line.is_out_of_rail {
     toasts.show("You're out of rail. Lift some to lay more.", kind: :warning)

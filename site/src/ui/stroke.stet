@@ -1,4 +1,4 @@
-// One drag of the pointer, which lays or lifts track.
+// One drag of the pointer, or one run of the keyboard's cursor, which lays or lifts track.
 import shading { Vec2, vec2 }
 import ../draw/layout { center_of }
 import ../rules/country { Country }
@@ -34,6 +34,20 @@ pub fn Stroke.new(tool: Tool, plan: Plan, pointer: Vec2) -> Stroke {
 
   var stroke = Stroke { tool, pointer, before: plan, after: plan }
   if place_near(plan.country, pointer, 0.9) is some(place) { stroke.places.push(place) }
+  stroke
+}
+
+// Lays a short way from one place to another, or lifts the shortest line that joins them.
+pub fn Stroke.between(tool: Tool, plan: Plan, from: Place, to: Place) -> Stroke {
+  claim result.tool == tool and identical(result.before, plan)
+
+  var stroke = Stroke { tool, pointer: center_of(to), places: [from], before: plan, after: plan }
+  if tool == :lay {
+    stroke.lay_toward(to)
+  } else if grid.way(from, to, (a, b) => plan.tracks.has(Track.between(a, b))) is some(line) {
+    for track in tracks_through(line) { stroke.after.lift(track) }
+  }
+
   stroke
 }
 
