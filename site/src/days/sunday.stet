@@ -16,8 +16,15 @@ spec fn delivers(board: Plan, orders: List<Order>) -> Bool {
   if puzzle.book(board) returns timetable { timetable.refused.is_empty() }
 }
 
+// On this board, at least one is.
+spec fn falls_short(board: Plan, orders: List<Order>) -> Bool {
+  puzzle = Puzzle { title: "", story: "", orders, start: board, answer: Sketch {} }
+  if puzzle.book(board) returns timetable { not timetable.refused.is_empty() }
+}
+
 pub fn new(seed: u32) -> Puzzle {
   claim delivers(result.start.rebuilt(result.answer), result.orders)
+  claim falls_short(result.start, result.orders)
 
   var rng = random.new(seed)
   loop {
@@ -34,6 +41,7 @@ pub fn new(seed: u32) -> Puzzle {
     if puzzle.orders.size < 3 { continue }
 
     start = head_start(puzzle)
+    if puzzle.book(start).refused.is_empty() { continue }
     proof plan.sketches_come_back(puzzle.start, start)
     return Puzzle { ..puzzle, start }
   }
