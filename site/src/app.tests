@@ -138,7 +138,25 @@ test "the panel lists the orders, and books them again when a tunnel is wound" {
   expect tab.texts(css("#hours-left")) == ["8 h to spare"]
   expect tab.texts(css(".trouble"))[1..]
     == ["1 h 30 min late, even on clear lines.", "There's no way there within the day."]
-  expect tab.texts(css(".sign"))[5..] == ["Fernhill", "In, −2 h", "Out"]
+  expect tab.texts(css(".sign"))[5..] == ["Fernhill", "Bygone In, −2 h", "Bygone Out"]
+}
+
+test "both of a tunnel's signs name it, and no sign hides another on a phone" {
+  set_time_limit(480s)
+  tab = open_page()
+  tab.click("Fri")
+  expect tab.texts(css(".sign"))[3..] == [
+    "Bygone In, −4 h", "Bygone Out", "Erstwhile In, shut", "Erstwhile Out", "Yore In, shut",
+    "Yore Out",
+  ]
+
+  tab.resize(390, 800)
+  for day in Weekday.all {
+    tab.click(day.label)
+    wait(50ms)
+    signs = tab.bounding_boxes(css(".sign"))
+    for i, sign in signs { expect signs[..i].all(other => not other.overlaps(sign)) }
+  }
 }
 
 test "each card has its own tally and its own reason" {
@@ -228,8 +246,10 @@ test "the chart has a line for each ride, and a needle at the present" {
 }
 
 fn pixels_from_fernhill_to_exit(tab: test_tabs.BrowserTab) -> F64 {
-  (west, east) =
-    (tab.bounding_box(css(".sign", text: "Fernhill")), tab.bounding_box(css(".sign", text: "Out")))
+  (west, east) = (
+    tab.bounding_box(css(".sign", text: "Fernhill")),
+    tab.bounding_box(css(".sign", text: "Bygone Out")),
+  )
   east.x + east.width / 2.0 - west.x - west.width / 2.0
 }
 

@@ -16,3 +16,7 @@ canvas:focus-visible { outline-offset: -2px; }
   background: rgb(18 26 36 / 0.8);
   pointer-events: none;
 }
+
+/* A tunnel's name has a line of its own, since a phone has no room for wider signs. */
+.sign b { display: block; }
+.sign:has(b) { padding-block: 0.1em; line-height: 1.1; text-align: center; }

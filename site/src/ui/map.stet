@@ -79,10 +79,14 @@ view Signs() {
   }
 
   for i, tunnel in game.timetable.network.tunnels key i {
-    <Sign at={center_of(tunnel.mouth) - vec2(0, 1.82)} color={colors.tunnels[i]}>
+    name = game.plan.country.bores[i].name
+    <Sign at={center_of(tunnel.mouth) - vec2(0, 1.98)} color={colors.tunnels[i]}>
+      <b>"{name} "</b>
       if tunnel.hours == 0 { "In, shut" } else { "In, −{tunnel.hours} h" }
     </Sign>
-    <Sign at={center_of(tunnel.exit) - vec2(0, 1.82)} color={colors.tunnels[i]}>"Out"</Sign>
+    <Sign at={center_of(tunnel.exit) - vec2(0, 1.98)} color={colors.tunnels[i]}>
+      <b>"{name} "</b>"Out"
+    </Sign>
   }
 }
 
