@@ -19,6 +19,12 @@ const unseen = -1
 type Notes { depth: List<Int>, came_from: List<Stop> }
   where depth.size == stop_count and came_from.size == stop_count
 
+fn Notes.new(start: Stop) -> Notes {
+  var depth = List.filled(stop_count, unseen)
+  depth[start] = 0
+  Notes { depth, came_from: List.filled(stop_count, start) }
+}
+
 // Following `came_from` leads back to the start, one step of the atlas at a time.
 spec fn leads_back(atlas: Atlas, start: Stop, notes: Notes) -> Bool {
   every stop in 0..stop_count {
@@ -52,13 +58,7 @@ pub fn shortest_path(atlas: Atlas, start: Stop, is_goal: pure fn(Stop) -> Bool) 
     }
   }
 
-  var notes = Notes {
-    depth: List.filled(stop_count, unseen),
-    came_from: List.filled(stop_count, start),
-  }
-
-  notes.depth[start] = 0
-  var frontier: List<Stop> = [start], level: Size = 0
+  var notes = Notes(start), frontier: List<Stop> = [start], level: Size = 0
   while not frontier.is_empty() {
     // Everything nearer than the frontier has been explored, and none of it was a goal.
     invariant is_explored(atlas, notes, level) and is_frontier(notes, frontier, level)
@@ -91,6 +91,24 @@ pub fn shortest_path(atlas: Atlas, start: Stop, is_goal: pure fn(Stop) -> Bool) 
   }
 
   none
+}
+
+// Says of each stop whether any path leads to it.
+pub fn reachable(atlas: Atlas, start: Stop) -> List<Bool> {
+  claim result.size == stop_count
+  claim every stop: Stop {
+    result[stop] == any path: List<Stop> {
+      is_path(atlas, start, path) and path[path.size - 1] == stop
+    }
+  }
+
+  var notes = Notes(start), frontier: List<Stop> = [start], level: Size = 0
+  while not frontier.is_empty() {
+    frontier = spread(atlas, start, edit notes, frontier, level)
+    level += 1
+  }
+
+  notes.depth.map(depth => depth != unseen)
 }
 
 // These are just the stops that are `level` steps away, and none that's farther has been seen.

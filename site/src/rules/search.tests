@@ -17,3 +17,8 @@ test "of two paths that are as short, the search takes the one that's listed fir
   atlas = atlas_of([(0, 2), (0, 1), (1, 3), (2, 3)])
   expect shortest_path(atlas, 0, stop => stop == 3) == [0, 2, 3]
 }
+
+test "a stop is reachable only along the steps, and not against them" {
+  reached = reachable(atlas_of([(1, 2), (2, 3), (3, 1), (0, 1), (4, 3)]), 1)
+  expect reached[..5] == [false, true, true, true, false] and not reached[5..].has(true)
+}

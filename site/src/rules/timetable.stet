@@ -10,6 +10,8 @@ pub data Parcel { from: Place, to: Place, sent: Tick, due: Tick, order: Size = 0
 
 pub fn Parcel.start(self) -> Stop { stop_at(@from, @sent) }
 
+fn Parcel.turn(self) -> (Tick, Size, Tick) { (@due, @order, @sent) }
+
 pub fn Parcel.is_delivered_at(self, stop: Stop) -> Bool {
   place_of(stop) == @to and tick_of(stop) <= @due
 }
@@ -75,7 +77,7 @@ pub spec fn goes_before(one: Parcel, other: Parcel) -> Bool {
 }
 
 // The bookings that a parcel has to make way for.
-spec fn ahead_of(parcel: Parcel, bookings: [Booking]) -> [Booking] {
+pub spec fn ahead_of(parcel: Parcel, bookings: [Booking]) -> [Booking] {
   bookings.filter(booking => not goes_before(parcel, booking.parcel))
 }
 
@@ -136,7 +138,7 @@ pub fn Timetable.new(network: Network, parcels: [Parcel]) -> Timetable {
     result.times_listed(parcel) == parcels.count(other => other == parcel)
   }
 
-  queue = parcels.sorted_by(parcel => (parcel.due, parcel.order, parcel.sent))
+  queue = parcels.sorted_by(parcel => parcel.turn())
   var timetable = Timetable { network, unbooked: network.atlas() }
   for i, next in queue {
     invariant every waiting in queue[i..] { timetable.could_be_next(waiting) }
@@ -182,6 +184,23 @@ fn reserve(edit atlas: Atlas, ride: [Stop]) {
   for i in 1..ride.size {
     if not is_wait(ride[i - 1], ride[i]) { atlas[ride[i - 1]].retain(next => next != ride[i]) }
   }
+}
+
+// The steps that were still unbooked when this parcel's turn came.
+pub fn Timetable.room_for(self, parcel: Parcel) -> Atlas {
+  claim every from: Stop {
+    every to: Stop {
+      is_taken = is_booked(ahead_of(parcel, @bookings), from, to)
+      result[from].has(to) == (@network.allows(from, to) and not is_taken)
+    }
+  }
+
+  var atlas: Atlas = @network.atlas()
+  for booking in @bookings {
+    if booking.parcel.turn() <= parcel.turn() { reserve(edit atlas, booking.ride) }
+  }
+
+  atlas
 }
 
 // No parcel is refused for the sake of one that could have waited. Whatever ride it might have had

@@ -12,7 +12,7 @@ fn loop_line(hours: Hours) -> Network {
   }
 }
 
-fn route(booking: Booking) -> List<(Int, Int)> {
+pub fn route(booking: Booking) -> List<(Int, Int)> {
   booking.ride.map(stop => (Int(place_of(stop)), Int(tick_of(stop))))
 }
 
@@ -99,10 +99,10 @@ test "a parcel sent as the day ends can still be delivered as it begins" {
 
 type Spot = Int where 0 <= it < 4
 type Early = Int where 0 <= it < 12
-type Setting = Int where 0 <= it < 3
-type Visit = (Int, Int)
+pub type Setting = Int where 0 <= it < 3
+pub type Visit = (Int, Int)
 
-fn plain_steps(network: Network, visit: Visit) -> List<Visit> {
+pub fn plain_steps(network: Network, visit: Visit) -> List<Visit> {
   (place, tick) = visit
   var steps = List<Visit>()
   if network.stations.has(place) { steps.push((place, tick + 1)) }
@@ -192,13 +192,13 @@ test "bookings agree with a plain model" (
 
 // ## Ties, on a patch of country that's built on in any order
 
-type OnPatch = Int where 0 <= it < 12
+pub type OnPatch = Int where 0 <= it < 12
 
 // The patch is four places wide and three deep. Its villages and its tunnel are on its top row.
-fn patch_place(index: OnPatch) -> Place { 41 + index / 4 * 20 + index % 4 }
+pub fn patch_place(index: OnPatch) -> Place { 41 + index / 4 * 20 + index % 4 }
 
 // Lays all of the patch's pieces in a random order, and then lifts some and lays some again.
-fn random_patch(seed: u32, hours: Hours) -> Network {
+pub fn random_patch(seed: u32, hours: Hours) -> Network {
   country = Country(".".repeat(40) + ".A1Bx".pad_end(220, '.'))
   var plan = Plan(country, Budget { rail: 99, hours }), rng = random.new(seed)
   places = List.filled_by(12, index => patch_place(index))
@@ -218,7 +218,7 @@ fn random_patch(seed: u32, hours: Hours) -> Network {
 
 // A wait comes first, then east, south-west, south-east, north-west, north-east and west, and last
 // a tunnel.
-fn preference(from: Visit, to: Visit) -> Int {
+pub fn preference(from: Visit, to: Visit) -> Int {
   if to.1 < from.1 { return 7 }
   halves_east = (to.0 % 20 - from.0 % 20) * 2 + to.0 / 20 % 2 - from.0 / 20 % 2
   rows_south = to.0 / 20 - from.0 / 20

@@ -12,7 +12,7 @@ pub type Trouble = no_way | too_slow(ticks: Size) | no_room
 pub data Verdict { booked: Size, trouble: Trouble? }
 
 // With the railway to itself, the parcel could be where it's going by this tick.
-spec fn could_arrive(network: Network, parcel: Parcel, deadline: Int) -> Bool {
+pub spec fn could_arrive(network: Network, parcel: Parcel, deadline: Int) -> Bool {
   any ride: List<Stop> {
     ride.size > 0
       and place_of(ride[0]) == parcel.from
@@ -24,7 +24,7 @@ spec fn could_arrive(network: Network, parcel: Parcel, deadline: Int) -> Bool {
 }
 
 // What each reason tells the player. Just one of them is true of any parcel.
-spec fn Trouble.is_true_of(self, network: Network, parcel: Parcel) -> Bool {
+pub spec fn Trouble.is_true_of(self, network: Network, parcel: Parcel) -> Bool {
   match self {
     :no_way => not could_arrive(network, parcel, last_tick)
     :too_slow(ticks) => ticks > 0
@@ -56,6 +56,13 @@ pub fn judge(timetable: Timetable, order_count: Size) -> List<Verdict> {
       .first_where(parcel => parcel.order == order)
       .map(parcel => empty_railway.diagnose(parcel)),
   })
+}
+
+// What stopped one refused parcel, whether or not it was its order's first.
+pub fn trouble_of(network: Network, parcel: Parcel) -> Trouble {
+  claim result.is_true_of(network, parcel)
+
+  EmptyRailway { network, atlas: network.atlas() }.diagnose(parcel)
 }
 
 // A network, with its atlas before anything is booked.
