@@ -32,3 +32,53 @@ test "a tour rewinds the clock while its parcel is in a tunnel, and then lets th
   for i in 1..seen.size { expect (seen[i] - seen[i - 1]).abs() < 0.5 }
   expect playback.tour is none and playback.time > 24.0
 }
+
+// Its ghost goes back from tick 41 to 20, and arrives a tick later.
+fn late_parcel() -> Inquiry {
+  ticks: List<Tick> = [40, 41, 20, 21]
+  parcel = timetable.Parcel { from: 0, to: 0, sent: 40, due: 19 }
+  booking = Booking { parcel, ride: ticks.map(tick => stops.stop_at(0, tick)) }
+  Inquiry { parcel, finding: :late(inquiry.Ghost { booking, holders: [none, none, none] }) }
+}
+
+fn run(edit playback: Playback, seconds: Int) {
+  for _ in 0..seconds * 10 { playback.advance(0.1) }
+}
+
+test "a ghost's ride ends paused at its arrival, and Play rides it again" {
+  var playback = Playback(70)
+  playback.is_fast = each(false, true)
+  playback.play(:paused)
+  playback.show(late_parcel())
+  for _ in 0..2 {
+    run(edit playback, 1)
+    expect playback.heading == :forward and playback.time > 21.0
+    run(edit playback, 20)
+    expect (playback.time, playback.heading) == (21.0, :paused)
+      and playback.inquiry == late_parcel()
+    playback.play(:forward)
+  }
+}
+
+test "a ghost can be played back from its arrival, until that stops following it" {
+  var playback = Playback(70)
+  playback.show(late_parcel())
+  run(edit playback, 20)
+  playback.play(:backward)
+  playback.advance(0.0)
+  run(edit playback, 3)
+  expect playback.time > 40.0 and playback.inquiry == late_parcel()
+  run(edit playback, 20)
+  expect playback.tour is none and playback.inquiry is none
+}
+
+test "no way leaves the clock alone, and stays on show as the day plays" {
+  var playback = Playback(90)
+  playback.play(Heading.all[each(0..3)])
+  var unasked = copy playback
+  playback.show(Inquiry { ..late_parcel(), finding: :no_way([0]) })
+  run(edit playback, 60)
+  run(edit unasked, 60)
+  expect (playback.time, playback.heading) == (unasked.time, unasked.heading)
+  expect playback.inquiry is not none
+}
