@@ -3,12 +3,13 @@
 import widgets/toasts
 import widgets/tooltips
 import ./ui/camera
+import ./ui/clock
 import ./ui/game
 import ./ui/header { Header }
 import ./ui/keys
 import ./ui/map { MapView }
 import ./ui/panel { Panel }
-import ./ui/ticket { Ticket }
+import ./ui/ticket { GhostTicket, Ticket }
 import ./ui/timeline { Timeline }
 
 view Page() {
@@ -18,6 +19,7 @@ view Page() {
     <Timeline/>
     <div class="side">
       if camera.followed is some(trip) { <Ticket booking={game.timetable.bookings[trip]}/> }
+      if clock.asked is some(inquiry) { <GhostTicket inquiry={inquiry}/> }
       <Panel/>
     </div>
     <toasts.ToastList/>

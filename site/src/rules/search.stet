@@ -97,9 +97,8 @@ pub fn shortest_path(atlas: Atlas, start: Stop, is_goal: pure fn(Stop) -> Bool) 
 pub fn reachable(atlas: Atlas, start: Stop) -> List<Bool> {
   claim result.size == stop_count
   claim every stop: Stop {
-    result[stop] == any path: List<Stop> {
-      is_path(atlas, start, path) and path[path.size - 1] == stop
-    }
+    result[stop]
+      == any path: List<Stop> { is_path(atlas, start, path) and path[path.size - 1] == stop }
   }
 
   var notes = Notes(start), frontier: List<Stop> = [start], level: Size = 0

@@ -1,7 +1,8 @@
 // The clock that the picture follows.
 import ../rules/day { ticks_per_hour }
+import ../rules/inquiry { inquire }
 import ../rules/playback { Heading, Playback }
-import ../rules/timetable { Booking }
+import ../rules/timetable { Booking, Parcel }
 import ./camera
 import ./game
 import ./pointer
@@ -10,7 +11,11 @@ import ./pointer
 const opening_tick = 9 * ticks_per_hour
 
 pub var now = Playback(opening_tick)
-pub live followed = @now.tour?.booking
+
+// At most one of these is on show: a booked parcel's ride, or the reason that one was refused.
+pub live followed = if @asked is none { @now.tour?.booking } else { none }
+pub live asked = @now.inquiry
+pub live is_following = @followed is not none or @asked is not none
 
 pub fn play(heading: Heading) { @now.play(heading) }
 
@@ -19,6 +24,8 @@ pub fn scrub_to(time: F64) { @now.scrub_to(time) }
 pub fn toggle_speed() { @now.is_fast = not @now.is_fast }
 
 pub fn follow(booking: Booking) { @now.follow(booking) }
+
+pub fn ask_about(parcel: Parcel) { @now.show(inquire(game.timetable, parcel)) }
 
 pub fn stop_following() { @now.stop_following() }
 

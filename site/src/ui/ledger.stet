@@ -69,6 +69,11 @@ pub view Ledger(on.close) {
     on.close()
   }
 
+  fn ask(id: Int) {
+    clock.ask_about(game.timetable.refused[id - game.timetable.bookings.size])
+    on.close()
+  }
+
   <dialog.Dialog class="roomy" aria-label="The day's ledger" on.close={on.close()}>
     <div class="row">
       <h2>"The day's ledger"</h2>
@@ -86,6 +91,14 @@ pub view Ledger(on.close) {
             on.click={follow(line.id)}
           >
             "Follow"
+          </button>
+        } else {
+          <button
+            class="link"
+            aria-label="Why? The {clock_text(line.sent)} {line.route}"
+            on.click={ask(line.id)}
+          >
+            "Why?"
           </button>
         }
       }

@@ -16,6 +16,8 @@ li { display: grid; grid-template-columns: 1fr auto; margin: 0; padding: 0.3rem 
 li p { grid-column: 1 / -1; margin: 0; font-size: 0.86em; color: var(--muted-foreground); }
 li b { color: var(--cream); }
 li .trouble { font-style: italic; color: #ffab9a; }
+.reason { grid-column: 1 / -1; display: flex; justify-content: space-between; align-items: baseline; gap: 0.4em; }
+.reason button { flex: none; font-size: 0.86em; }
 .tally { display: flex; align-items: center; gap: 0.2em; font-variant-numeric: tabular-nums; }
 .hint { margin: auto 0 0; font-size: 0.82em; color: var(--muted-foreground); }
 

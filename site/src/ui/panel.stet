@@ -5,6 +5,7 @@ import ../draw/colors
 import ../rules/day { clock_text, span_text }
 import ../rules/puzzle { Order }
 import ../rules/verdict { Trouble, Verdict }
+import ./clock
 import ./game
 import ./tools { Tools }
 
@@ -85,8 +86,18 @@ view TunnelDial(index: Size, name: Str, hours: Int) {
 }
 
 view OrderCard(index: Size, order: Order, outcome: Verdict) {
+  live route = game.plan.country.route_name(order.from, order.to)
+
+  fn ask() {
+    first = game.timetable.refused.first_where(parcel => parcel.order == index)
+    clock.ask_about(first else panic("an order with a reason has a refused parcel"))
+
+    // In a narrow window, the cards are a long way below the map and the ticket.
+    Window.scroll("html", 0, 0)
+  }
+
   <li style.color={colors.orders[index]}>
-    <strong>{game.plan.country.route_name(order.from, order.to)}</strong>
+    <strong>{@route}</strong>
     <span class="tally">
       if outcome.trouble is none { <Icon name={icons.check}/> }
       "{outcome.booked}/{order.count}"
@@ -95,7 +106,12 @@ view OrderCard(index: Size, order: Order, outcome: Verdict) {
       "Sent {clock_text(order.first)}–{clock_text(order.last())}, due "
       <b>{order.deadline_text()}</b>
     </p>
-    if outcome.trouble is some(trouble) { <p class="trouble">{explain(trouble)}</p> }
+    if outcome.trouble is some(trouble) {
+      <div class="reason">
+        <p class="trouble">{explain(trouble)}</p>
+        <button class="link" aria-label="Why? {@route}" on.click={ask()}>"Why?"</button>
+      </div>
+    }
   </li>
 }
 

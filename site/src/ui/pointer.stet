@@ -31,8 +31,9 @@ pub fn press(event: PointerEvent) {
   if @pointers.count() > 1 { return }
   @pressed = game.traffic.trip_at(point_of(event), F32(clock.now.time))
 
-  // The view is about to draw back, so this is no time to begin a stroke.
-  if clock.followed is not none { return clock.stop_following() }
+  // The view is about to draw back, or to grow as the ticket goes, so this is no time to begin a
+  // stroke.
+  if clock.is_following { return clock.stop_following() }
   is_lifting = @tool == :lift or event.shift or event.button == 2
   if is_lifting { @pressed = none }
   @drawing = Stroke(if is_lifting { :lift } else { :lay }, game.plan, point_of(event))

@@ -20,3 +20,10 @@ ol { margin: 0.3em 0; padding: 0; overflow-y: auto; list-style: none; scrollbar-
 li { margin: 0; transition: opacity 0.3s; }
 .ahead { opacity: 0.45; }
 button { align-self: start; font: inherit; color: #8a3524; }
+
+/* In a short window, it still needs room for some lines below what's wrong. */
+.refused { max-height: max(var(--ticket-room) - 1rem, 17em); background: #e2edf5; }
+#wrong { margin-top: 0.3em; }
+#wrong p { margin: 0; }
+#wrong strong, .held { color: #9c1f12; }
+#wrong + ol { border-top: 1px dashed #8f6d45; }

@@ -1,13 +1,48 @@
 // The ticket of the parcel that's being followed. Each line is inked in as it happens.
 import browser
 import ../rules/day { clock_text }
-import ../rules/itinerary
+import ../rules/inquiry { Inquiry }
+import ../rules/itinerary { Event, name_of }
 import ../rules/timetable { Booking }
 import ./clock
 import ./game
 
 pub view Ticket(booking: Booking) {
-  live events = itinerary.events(booking, game.plan.country)
+  <Slip title="One acorn, due by {clock_text(booking.parcel.due)}">
+    <Lines events={itinerary.events(booking, game.plan.country)}/>
+  </Slip>
+}
+
+// What's wrong is above the lines, so that it doesn't scroll away with them.
+pub view GhostTicket(inquiry: Inquiry) {
+  live country = game.plan.country
+  live events = inquiry.ghost()
+      .map(ghost => itinerary.ghost_events(ghost, game.timetable.bookings, @country))
+    else []
+
+  <Slip
+    class="refused"
+    title="Left behind: {name_of(inquiry.parcel, @country)}, due by {clock_text(inquiry.parcel.due)}"
+  >
+    <div id="wrong" role="status">
+      <p><strong>{itinerary.what_is_wrong(inquiry, @country)}</strong></p>
+      if @events.first_where(one => one.holder is not none) is some(first) {
+        <p><Happening told={first}/></p>
+      }
+    </div>
+    if not @events.is_empty() { <Lines events={@events}/> }
+  </Slip>
+}
+
+view Slip(title: Str, children: view(), ...article) {
+  <article aria-label="Ticket" ...>
+    <h3>{title}</h3>
+    children()
+    <button class="link" on.click={clock.stop_following()}>"Stop following"</button>
+  </article>
+}
+
+view Lines(events: [Event]) {
   live steps_taken = (clock.now.tour?.steps_taken() else 0.0).floor()
   var lines: HTMLOListElement? = none
 
@@ -18,22 +53,35 @@ pub view Ticket(booking: Booking) {
 
     loop {
       await next_draw()
-      scroll_to_line(list, @events.find_last_where(one => F64(one.step) <= @steps_taken) else 0)
+      scroll_to_line(list, events.find_last_where(one => F64(one.step) <= @steps_taken) else 0)
       await Window.wait_for(["resize"])
     }
   }
 
-  <article aria-label="Ticket">
-    <h3>"One acorn, due by {clock_text(booking.parcel.due)}"</h3>
-    <ol tabindex="0" on.mount={@lines = element}>
-      for i, happening in @events key i {
-        <li class.ahead={F64(happening.step) > @steps_taken}>
-          <b>{clock_text(happening.tick)}</b>" {happening.text}"
-        </li>
-      }
-    </ol>
-    <button class="link" on.click={clock.stop_following()}>"Stop following"</button>
-  </article>
+  <ol tabindex="0" on.mount={@lines = element}>
+    for i, happening in events key i {
+      <li
+        class.ahead={F64(happening.step) > @steps_taken}
+        class.held={happening.holder is not none}
+      >
+        <Happening told={happening}/>
+      </li>
+    }
+  </ol>
+}
+
+view Happening(told: Event) {
+  <b>{clock_text(told.tick)}</b>" {told.text}"
+  if told.holder is some(holder) {
+    " "
+    <button
+      class="link"
+      aria-label="Follow {name_of(holder.parcel, game.plan.country)}"
+      on.click={clock.follow(holder)}
+    >
+      "Follow"
+    </button>
+  }
 }
 
 // Brings a line to the middle of the list. `scroll_into_view` would move the page as well.

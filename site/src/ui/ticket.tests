@@ -11,8 +11,8 @@ with test_tabs
 // A frame at this rate is less than a step of the ride, even at 4×.
 const frame = 100ms
 
-// Follows one of Ashby's acorns at 4×, on Tuesday's answer with Bygone at these hours.
-fn follow(tab: BrowserTab, window: BoundingBox, hours: Int, sent: Str) {
+// Follows one of Ashby's acorns or its ghost at 4×, on Tuesday's answer with Bygone at these hours.
+fn follow(tab: BrowserTab, window: BoundingBox, hours: Int, sent: Str, button: Str = "Follow the") {
   tab.resize(window.width.to_int_clamped(), window.height.to_int_clamped())
   tab.set_frame_rate(10)
   tab.click("Tue")
@@ -20,7 +20,7 @@ fn follow(tab: BrowserTab, window: BoundingBox, hours: Int, sent: Str) {
   tab.type("Bygone Tunnel", "{hours}")
   tab.click("4×")
   tab.click("Ledger")
-  tab.click("Follow the {sent} Ashby → Birchley")
+  tab.click("{button} {sent} Ashby → Birchley")
 }
 
 fn window_of(width: Int, height: Int) -> BoundingBox {
@@ -37,7 +37,7 @@ fn is_within(inner: BoundingBox, outer: BoundingBox) -> Bool {
 
 // Says whether each line is in view. "Stop following" always has to be.
 fn lines_in_view(tab: BrowserTab, window: BoundingBox) -> List<Bool> {
-  boxes = tab.bounding_boxes(css("article, article ol, article li, article button"))
+  boxes = tab.bounding_boxes(css("article, article ol, article li, article > button"))
   (ticket, list, button) = (boxes[0], boxes[1], boxes[boxes.size - 1])
   expect is_within(button, ticket) and is_within(button, window)
   boxes[2..boxes.size - 1].map(line => [list, ticket, window].all(outer => is_within(line, outer)))
@@ -115,7 +115,8 @@ test "a long ticket keeps its last inked line and its button in view, there and 
 test "in any window, all of the ticket is in view, and none of it is over the map or a control" {
   set_time_limit(480s)
   tab = open_tab("/")
-  follow(tab, window_of(390, 800), 2, "08:00")
+  (sent, button) = each(("08:00", "Follow the"), ("12:00", "Why? The"))
+  follow(tab, window_of(390, 800), 2, sent, button: button)
   for width in [390, 480, 560, 561, 720, 721, 800, 860, 861, 1024, 1280, 2560] {
     for height in [800, 860, 1024, 1180, 1600] {
       window = window_of(width, height)
@@ -175,4 +176,42 @@ test "the ticket scrolls itself, and never the page" {
   before = tab.bounding_box(css("header"))
   wait(3s)
   expect tab.bounding_box(css("header")) == before
+}
+
+fn expect_wrong_in_view(tab: BrowserTab, window: BoundingBox) {
+  wrong = tab.bounding_box(css("#wrong"))
+  expect is_within(wrong, tab.bounding_box(css("article"))) and is_within(wrong, window)
+}
+
+test "a ghost's ticket gives its hold-up before it has moved, and keeps that in view to the end" {
+  set_time_limit(480s)
+  window = window_of(each(1280, 390), 800)
+  tab = open_tab("/")
+  follow(tab, window, 2, "12:00", button: "Why? The")
+  hold_up = "09:45 Held up for 9 steps, through Bygone Tunnel, by the 08:00 Ashby → Birchley Follow"
+  expect lines_inked(tab) == 0
+  expect tab.texts(css("#wrong p")) == ["Fully booked: 9 clashes, in 1 hold-up.", hold_up]
+  lines = tab.texts(css("article li"))
+  expect lines.count(line => line.contains("Goes into Bygone")) == 18 and lines.has(hold_up)
+  expect lines.last() == "09:00 Would reach Birchley, 37 h 30 min older"
+  while lines_inked(tab) < lines.size {
+    expect_wrong_in_view(tab, window)
+    wait(frame * 5)
+    expect_in_view(tab, window)
+  }
+
+  expect_wrong_in_view(tab, window)
+}
+
+test "on a phone, a card's Why? comes back up to the map and the ticket" {
+  set_time_limit(480s)
+  window = window_of(390, 800)
+  tab = open_tab("/")
+  tab.resize(390, 800)
+  tab.scroll_by(css("html"), 0.0, 2000.0)
+  expect not is_within(tab.bounding_box(css("#map")), window)
+  tab.click("Why? Cobnut → Dimmock")
+  wait(frame)
+  expect tab.bounding_boxes(css("#map, article")).all(part => is_within(part, window))
+  expect_wrong_in_view(tab, window)
 }

@@ -1,0 +1,189 @@
+// Asking why an acorn was left behind, as the page's text tells it.
+import test_tabs { BrowserTab, becomes_true, css, open_tab, wait }
+
+with test_tabs
+
+// Opens the day's answer, with Bygone's dial turned to these hours.
+pub fn turn_answer(tab: BrowserTab, day: Str, hours: Int) {
+  tab.click(day)
+  tab.click("Show an answer")
+  tab.type("Bygone Tunnel", "{hours}")
+}
+
+fn open_answer(day: Str, hours: Int) -> BrowserTab {
+  tab = open_tab("/")
+  tab.set_frame_rate(10)
+  turn_answer(tab, day, hours)
+  tab
+}
+
+pub fn ticket(tab: BrowserTab) -> List<Text> { tab.texts(css("article h3, #wrong p, article li")) }
+
+pub fn ride_to_the_end(tab: BrowserTab) {
+  tab.click("4×")
+  expect becomes_true(20s, () => tab.attribute("Pause", "aria-pressed") == "true")
+}
+
+test "Monday's 17:30 is held up in the tunnel, and its holder can be followed" {
+  set_time_limit(480s)
+  tab = open_answer("Mon", 9)
+  (saved, before) = (tab.stored(:local, "progress"), tab.texts(css("#on-time, .tally, .trouble")))
+  expect before[0] == "61 of 64 on time"
+  tab.click("Why? Ashby → Birchley")
+  hold_up =
+    "22:15 Held up for 1 step, through Bygone Tunnel, by the 21:00 Elmstead → Fernhill Follow"
+  expect ticket(tab) == [
+    "Left behind: the 17:30 Ashby → Birchley, due by 22:30",
+    "Fully booked: 1 clash, in 1 hold-up.",
+    hold_up,
+    "17:30 Sent from Ashby",
+    "17:30 Waits at Ashby",
+    "22:15 Goes into Bygone Tunnel",
+    hold_up,
+    "13:15 Comes out",
+    "17:45 Would reach Birchley, 9 h 30 min older",
+  ]
+
+  ride_to_the_end(tab)
+  expect tab.texts(css("#on-time, .tally, .trouble")) == before
+  tab.click(each(css("#wrong button"), css("article li button")))
+  expect ticket(tab) == [
+    "One acorn, due by 20:00",
+    "21:00 Sent from Elmstead",
+    "22:15 Goes into Bygone Tunnel",
+    "13:15 Comes out",
+    "14:30 Reaches Fernhill, 2 h 45 min older",
+  ]
+  expect tab.texts(css("#on-time, .tally, .trouble")) == before
+  expect tab.stored(:local, "progress") == saved
+
+  // Asking left no step to undo, so this takes back the dial.
+  tab.click("Undo")
+  expect tab.value("Bygone Tunnel") == "8"
+}
+
+test "Wednesday at 11 hours is stuck at the bridge, and the ticket stays until the dial turns" {
+  set_time_limit(480s)
+  tab = open_answer("Wed", 11)
+  expect tab.texts(css("#on-time")) == ["67 of 70 on time"]
+  tab.click("Why? Birchley → Dimmock")
+  ride_to_the_end(tab)
+  wait(5s)
+  hold_up = "12:45 Held up for 5 steps by the 10:30 Ashby → Cobnut Follow"
+  expect tab.texts(css("#clock")) == ["15:15"] and tab.count(css("li.ahead")) == 0
+  expect ticket(tab) == [
+    "Left behind: the 21:45 Birchley → Dimmock, due by 15:45",
+    "Fully booked: 5 clashes, in 1 hold-up.",
+    hold_up,
+    "21:45 Sent from Birchley",
+    "21:45 Waits at Birchley",
+    "23:00 Goes into Bygone Tunnel",
+    "12:00 Comes out",
+    hold_up,
+    "15:15 Would reach Dimmock, 4 h 45 min older",
+  ]
+
+  expect tab.count(css("button", text: "Why?")) == 1
+  tab.type("Bygone Tunnel", "12")
+  expect ticket(tab) == [] and tab.texts(css("#on-time")) == ["70 of 70 on time"]
+  tab.click("Ledger")
+  expect tab.count(css("button", text: "Why?")) == 0
+}
+
+test "Wednesday at 14 hours never gets out of Birchley" {
+  set_time_limit(480s)
+  tab = open_answer("Wed", 14)
+  expect tab.texts(css("#on-time")) == ["66 of 70 on time"]
+  tab.click("Why? Birchley → Dimmock")
+  expect ticket(tab)[..3] == [
+    "Left behind: the 21:30 Birchley → Dimmock, due by 15:30",
+    "Fully booked: 6 clashes, in 1 hold-up.",
+    "22:45 Held up for 6 steps, through Bygone Tunnel, by the 21:00 Birchley → Dimmock Follow",
+  ]
+  expect ticket(tab).last() == "13:30 Would reach Dimmock, 6 h 15 min older"
+}
+
+test "Wednesday at 10 hours is late, with no hold-ups" {
+  set_time_limit(480s)
+  tab = open_answer("Wed", 10)
+  expect tab.texts(css("#on-time")) == ["52 of 70 on time"]
+  tab.click("Why? Birchley → Dimmock")
+  expect ticket(tab) == [
+    "Left behind: the 18:00 Birchley → Dimmock, due by 12:00",
+    "15 min late, even on clear lines.",
+    "18:00 Sent from Birchley",
+    "19:00 Goes into Bygone Tunnel",
+    "09:00 Comes out",
+    "12:15 Would reach Dimmock, 4 h 30 min older",
+  ]
+}
+
+test "with no way, the ticket names the villages in reach, and the clock is left alone" {
+  set_time_limit(480s)
+  tab = open_tab("/")
+  tab.click("Fri")
+  tab.type("Time of day", "300")
+  tab.click("Why? Ashby → Cobnut")
+  wait(1s)
+  expect ticket(tab) == [
+    "Left behind: the 11:00 Ashby → Cobnut, due by 06:00",
+    "There's no way there within the day. The one other village that it could reach is Birchley.",
+  ]
+
+  tab.click("Why? Birchley → Ashby")
+  expect ticket(tab) == [
+    "Left behind: the 10:00 Birchley → Ashby, due by 05:00",
+    "There's no way there within the day. It could reach no other village.",
+  ]
+  expect tab.texts(css("#clock")) == ["05:00"]
+}
+
+type Ending = button | escape | scrub | step | map_key | undo | other_day | other_tab
+
+test "whatever stops following an acorn ends an answer, with a ghost or without" {
+  set_time_limit(480s)
+  tab = open_answer("Wed", each(11, 0))
+  tab.click("Why? Birchley → Dimmock")
+  wait(1s)
+  expect ticket(tab) != []
+  match Ending.all[each(0..Ending.all.size)] {
+    :button => tab.click("Stop following")
+    :escape => tab.press("escape")
+    :scrub => tab.type("Time of day", "300")
+    :step => tab.press(".")
+    :map_key => tab.press_in(css("#map"), "left")
+    :undo => tab.click("Undo")
+    :other_day => tab.click("Tue")
+    :other_tab => {
+      other = open_tab("/")
+      other.click("Wed")
+      other.click("Start over")
+      other.click("Sun")
+    }
+  }
+
+  wait(200ms)
+  expect ticket(tab) == []
+}
+
+test "the buttons work by keyboard" {
+  set_time_limit(480s)
+  tab = open_answer("Tue", 2)
+  tab.resize(1280, 800)
+  expect tab.texts(css("#on-time")) == ["33 of 45 on time"]
+  key = each("enter", "space")
+  tab.press_in("Why? Ashby → Birchley", key)
+  expect ticket(tab)[0] == "Left behind: the 09:00 Ashby → Birchley, due by 06:00"
+  tab.press_in("Ledger", key)
+  expect tab.is_visible("Follow the 08:00 Ashby → Birchley")
+  for _ in 0..40 {
+    if not tab.is_focused("Why? The 12:00 Ashby → Birchley") { tab.press("tab") }
+  }
+
+  tab.press(key)
+  expect ticket(tab)[0] == "Left behind: the 12:00 Ashby → Birchley, due by 09:00"
+  tab.press_in(css("#wrong button"), key)
+  expect ticket(tab)[..2] == ["One acorn, due by 05:00", "08:00 Sent from Ashby"]
+  tab.press("escape")
+  expect ticket(tab) == []
+}
