@@ -41,11 +41,11 @@ pub fn look(tab: BrowserTab, at: Vec2) -> TestColor {
   tab.color_at(css("#map"), pixel.x, pixel.y)
 }
 
-// The reddest pixel of the chart that's close to this hour and this distance from the west.
-pub fn look_at_chart(tab: BrowserTab, hour: F64, east: F64) -> TestColor {
+// The reddest pixel of the chart that's within `reach` of this hour and this distance from the west.
+pub fn look_at_chart(tab: BrowserTab, hour: F64, east: F64, reach: F64 = 1.0) -> TestColor {
   box = tab.bounding_box(css("#chart"))
   (x, y) = (box.width * hour / 24.0, box.height * (east + 0.5) / 20.5)
-  near = [-1.0, 0.0, 1.0].map(aside => tab.color_at(css("#chart"), x + aside, y))
+  near = [-reach, 0.0, reach].map(aside => tab.color_at(css("#chart"), x + aside, y))
   near.max_by(color => color.r) else panic("there are three")
 }
 

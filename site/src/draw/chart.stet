@@ -5,13 +5,16 @@ import gpu
 import graphics as g
 import shading { Camera2d, Rgb, Vec2, abs, fract, gray, rgb, smoothstep, vec2, white }
 import ../rules/day { last_tick }
+import ../rules/inquiry { Ghost }
 import ../rules/stops { Stop, place_of, tick_of }
-import ../rules/timetable { is_passage }
+import ../rules/timetable { Booking, is_passage }
+import ./colors
+import ./ghosts
 import ./layout { center_of, map_size }
 import ./lights { Glow }
 import ./sky { Sky }
 import ./strands { Strand }
-import ./traffic { Traffic, Trip }
+import ./traffic { Traffic }
 
 // The chart's units are about as large as the map's, so that it can share the map's brushes.
 const pixels_per_unit = 50
@@ -51,7 +54,14 @@ fn step_line(from: Stop, to: Stop, color: shading.Rgba, size: Vec2) -> Strand {
   Strand { from: start, to: end, color, width: 0.02, bow }
 }
 
-pub fn Chart.draw(self, canvas: HTMLCanvasElement, traffic: Traffic, time: F32, followed: Size?) {
+pub fn Chart.draw(
+  self,
+  canvas: HTMLCanvasElement,
+  traffic: Traffic,
+  time: F32,
+  followed: Size?,
+  ghost: Ghost?,
+) {
   frame = g.Frame.new(canvas)
   pixel_size = @size.y / F32(frame.height)
   now = plot(time, 0, @size).x
@@ -62,7 +72,16 @@ pub fn Chart.draw(self, canvas: HTMLCanvasElement, traffic: Traffic, time: F32, 
     pass.camera = Camera2d { top_left: Vec2.zero(), size: @size }
     pass.fill(pixel => paper(pixel.uv.x * 24))
     strands.draw_kept(edit pass, @lines, pixel_size)
-    if followed is some(trip) { @pick_out(edit pass, traffic.trips[trip], pixel_size) }
+    if followed is some(trip) {
+      @pick_out(edit pass, traffic.trips[trip].booking, white, pixel_size)
+    }
+
+    if ghost is some(one) {
+      @pick_out(edit pass, one.booking, colors.ghost, pixel_size)
+      red = @bold_lines(one.clashes(), colors.clash)
+      strands.draw(edit pass, red + ghosts.crosses(red.map(line => line.point(0.5)), 0.06), pixel_size)
+    }
+
     strands.draw(edit pass, [needle], pixel_size)
     lights.draw_rings(edit pass, riders.map(acorn => Glow {
       at: plot(time, acorn.at.x, @size),
@@ -73,10 +92,13 @@ pub fn Chart.draw(self, canvas: HTMLCanvasElement, traffic: Traffic, time: F32, 
 }
 
 // Dims all the other rides.
-fn Chart.pick_out(self, edit pass: g.RenderPass, trip: Trip, pixel_size: F32) {
+fn Chart.pick_out(self, edit pass: g.RenderPass, booking: Booking, color: Rgb, pixel_size: F32) {
   pass.fill_with_alpha(:alpha, pixel => paper(pixel.uv.x * 24).with_alpha(0.88))
-  lines = trip.booking.steps().map(((from, to)) => step_line(from, to, white.opaque(), @size))
-  strands.draw(edit pass, lines.map(line => Strand { ..line, width: 0.04 }), pixel_size)
+  strands.draw(edit pass, @bold_lines(booking.steps(), color), pixel_size)
+}
+
+fn Chart.bold_lines(self, steps: [(Stop, Stop)], color: Rgb) -> List<Strand> {
+  steps.map(((from, to)) => Strand { ..step_line(from, to, color.opaque(), @size), width: 0.04 })
 }
 
 // The background is tinted by the sky, and ruled at each hour.

@@ -5,6 +5,8 @@ pub const orders: [Literal; _] = ["#ffb627", "#ff6b8b", "#4fd8ff", "#fff3dc", "#
 pub const tunnels: [Literal; _] = ["#b98cff", "#3ff0c8", "#ff8a4c"]
 
 pub const jam: Rgb = srgb(0xff3b24)
+pub const ghost: Rgb = srgb(0xd6f0ff)
+pub const clash: Rgb = srgb(0xf01030)
 
 pub fn of_order(order: Size) -> Rgb { from_css(orders[order]) }
 

@@ -3,6 +3,7 @@
 import shading { Vec2, saturate, smoothstep }
 import ../rules/grid { Place, place_count }
 import ../rules/plan { Plan }
+import ../rules/stops { Stop, place_of }
 import ./layout { center_of }
 
 // How far each of a track's two lines is from its middle.
@@ -117,6 +118,12 @@ pub fn Railway.pose(
 
   reversed = @leaving(after, to, from, 2 - progress * 2, line_offset)
   Pose { at: reversed.at, heading: -reversed.heading }
+}
+
+// The same, for one step of a ride.
+pub fn Railway.pose_on(self, ride: [Stop], step: Size, progress: F32) -> Pose {
+  (before, after) = (ride[max(step - 1, 0)], ride[min(step + 2, ride.size - 1)])
+  @pose(place_of(before), place_of(ride[step]), place_of(ride[step + 1]), place_of(after), progress)
 }
 
 // As `t` runs from 0.0 to 1.0, this goes from a place to the middle of the track that leaves it.

@@ -4,8 +4,10 @@ import gpu
 import graphics as g
 import shading { Camera2d, Quad, Rgb, Vec2, rgb, vec2 }
 import ../rules/day { ticks_per_hour }
+import ../rules/inquiry { Inquiry }
 import ../rules/plan { Plan }
 import ./acorn { Acorn }
+import ./ghosts
 import ./ground { Patch }
 import ./layout { Viewport, center_of }
 import ./lights { Glow }
@@ -40,9 +42,9 @@ pub fn Scene.new(plan: Plan) -> Scene {
   }
 }
 
-// What one frame is to show. `time` is in ticks, `markers` show what the pointer is over, and
-// `chosen` is the trip whose selves are picked out.
-pub data Cue { viewport: Viewport, time: F32, markers: List<Glow>, chosen: Size? }
+// What one frame is to show. `time` is in ticks, `markers` show what the pointer is over,
+// `chosen` is the trip whose selves are picked out, and `asked` is about a refused parcel.
+pub data Cue { viewport: Viewport, time: F32, markers: List<Glow>, chosen: Size?, asked: Inquiry? }
 
 pub fn Scene.draw(self, canvas: HTMLCanvasElement, traffic: Traffic, cue: Cue) {
   (viewport, time) = (cue.viewport, cue.time)
@@ -53,10 +55,14 @@ pub fn Scene.draw(self, canvas: HTMLCanvasElement, traffic: Traffic, cue: Cue) {
   land = ground.survey(edit frame, @patches)
   lighting = lights.illuminate(edit frame, camera, sky, lights.lamps(traffic.network, acorns, sky))
   picked = acorns.filter(acorn => acorn.booking is some(trip) and cue.chosen == Size(trip))
-  rings = lights.rings(traffic.passages, time) + lights.halos(picked) + cue.markers
+  ghost = cue.asked?.ghost()
+  ghost_selves = ghost.map(one => ghosts.selves(one, traffic, time)) else []
+  rings = lights.rings(traffic.passages, time) + lights.halos(picked + ghost_selves) + cue.markers
   overhead = threads.wishes(traffic.strays, time)
     + threads.between_selves(acorns)
     + threads.picked_out(picked)
+    + threads.picked_out(ghost_selves)
+    + (ghost.map(one => ghosts.route(one, traffic.railway)) else [])
 
   frame.render_to_screen(shading.black, (edit pass) => {
     pass.camera = camera
@@ -69,6 +75,11 @@ pub fn Scene.draw(self, canvas: HTMLCanvasElement, traffic: Traffic, cue: Cue) {
     lights.draw_rings(edit pass, rings)
     strands.draw(edit pass, overhead, shot.pixel_size)
     draw_acorns(edit pass, acorns, shot)
+    if ghost is some(one) {
+      crosses = ghosts.crosses(ghosts.clash_spots(one, traffic.railway), 0.15)
+      strands.draw(edit pass, crosses, shot.pixel_size)
+      draw_ghosts(edit pass, ghost_selves, shot)
+    }
   })
 }
 
@@ -138,5 +149,15 @@ fn draw_acorns(edit pass: g.RenderPass, acorns: [Acorn], shot: Shot) {
     :premultiplied,
     acorn => acorn.quad(),
     (pixel, acorn) => acorn.color_at(brush, pixel.position_2d()),
+  )
+}
+
+fn draw_ghosts(edit pass: g.RenderPass, selves: [Acorn], shot: Shot) {
+  brush = Brush { softness: shot.pixel_size }
+  pass.draw_quads(
+    gpu.Buffer.of(selves),
+    :premultiplied,
+    one => one.quad(),
+    (pixel, one) => one.ghost_color_at(brush, pixel.position_2d()),
   )
 }

@@ -6,30 +6,37 @@ import ./layout { center_of }
 import ./strands { Strand }
 import ./traffic { Stray, Traffic }
 
-// Threads between piles come by the dozen, so they're fainter than those that lead to a wagon.
 pub fn between_selves(acorns: [Acorn]) -> List<Strand> {
   var threads = List<Strand>()
   for i in 1..acorns.size {
     (younger, older) = (acorns[i - 1], acorns[i])
     if younger.booking is none or younger.booking != older.booking { continue }
-
-    opacity = 0.26 + (younger.wagon + older.wagon) * 0.2
-    threads.push(Strand {
-      from: younger.center(),
-      to: older.center(),
-      color: older.color.mix(white, 0.3)
-        .with_alpha(opacity * saturate(min(younger.size, older.size) * 8)),
-      width: 0.024,
-      bow: arch(younger.at, older.at),
-    })
+    threads.push(thread(younger, older))
   }
 
   threads
 }
 
+// These are all one parcel's, or one ghost's.
 pub fn picked_out(selves: [Acorn]) -> List<Strand> {
-  between_selves(selves)
-    .map(thread => Strand { ..thread, color: white.with_alpha(0.9), width: 0.04 })
+  List.filled_by(max(selves.size - 1, 0), i => Strand {
+    ..thread(selves[i], selves[i + 1]),
+    color: white.with_alpha(0.9),
+    width: 0.04,
+  })
+}
+
+// Threads between piles come by the dozen, so they're fainter than those that lead to a wagon.
+fn thread(younger: Acorn, older: Acorn) -> Strand {
+  opacity = 0.26 + (younger.wagon + older.wagon) * 0.2
+  Strand {
+    from: younger.center(),
+    to: older.center(),
+    color: older.color.mix(white, 0.3)
+      .with_alpha(opacity * saturate(min(younger.size, older.size) * 8)),
+    width: 0.024,
+    bow: arch(younger.at, older.at),
+  }
 }
 
 // A thread floats up like gossamer, and a little to the west so that upright ones curve too.

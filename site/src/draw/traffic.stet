@@ -108,14 +108,17 @@ spec fn Traffic.shows_selves(self, acorns: [Acorn], trip: Int, time: F32) -> Boo
     and every i, one in selves { identical(own[i].at, @locate(@trips[trip], one, time).at) }
 }
 
+// The selves of a trip that needn't be in the timetable, from the youngest to the oldest.
+pub fn Traffic.selves_of(self, trip: Trip, time: F32) -> List<Acorn> {
+  selves_at(trip.booking, tick_at(time)).map(whereabouts => @locate(trip, whereabouts, time))
+}
+
 // Where a trip's parcel is after so many steps of its ride. In a tunnel, it's between the two ends.
-pub fn Traffic.track(self, trip: Size, steps: F32, time: F32) -> Vec2 {
-  (ride, step) = (@trips[trip].booking.ride, steps.floor().to_int_clamped())
-  if step < 0 { return @locate(@trips[trip], :unsent, time).at }
-  if step >= ride.size - 1 { return @locate(@trips[trip], :delivered, time).at }
-  if not is_passage(ride[step], ride[step + 1]) {
-    return @locate(@trips[trip], :riding(step), time).at
-  }
+pub fn Traffic.track(self, trip: Trip, steps: F32, time: F32) -> Vec2 {
+  (ride, step) = (trip.booking.ride, steps.floor().to_int_clamped())
+  if step < 0 { return @locate(trip, :unsent, time).at }
+  if step >= ride.size - 1 { return @locate(trip, :delivered, time).at }
+  if not is_passage(ride[step], ride[step + 1]) { return @locate(trip, :riding(step), time).at }
 
   center_of(place_of(ride[step])).mix(center_of(place_of(ride[step + 1])), steps - F32(step))
 }
@@ -172,7 +175,7 @@ fn Traffic.rolling(self, trip: Trip, step: Size, time: F32) -> Acorn {
   (from, to) = (ride[step], ride[step + 1])
   (before, after) = (ride[max(step - 1, 0)], ride[min(step + 2, ride.size - 1)])
   progress = time - F32(tick_of(from))
-  pose = @railway.pose(place_of(before), place_of(from), place_of(to), place_of(after), progress)
+  pose = @railway.pose_on(ride, step, progress)
 
   // It dwindles into a tunnel's arch, and grows as it comes out of one.
   inside = max(depth_in_tunnel(before, from, progress), depth_in_tunnel(to, after, 1 - progress))

@@ -1,7 +1,9 @@
 // What the map is looking at. It closes in on a parcel while that's being followed.
 import shading { Vec2, vec2 }
 import extra/gestures { Motion }
+import ../draw/ghosts
 import ../draw/layout { Viewport }
+import ../draw/traffic { Trip }
 import ./clock
 import ./game
 
@@ -17,8 +19,14 @@ pub live followed = game.timetable.bookings.find_where(booking => booking == clo
 
 pub fn resize(size: Vec2) { @chosen.size = size }
 
+fn toured_trip() -> Trip? {
+  if clock.asked?.ghost() is some(ghost) { return ghosts.trip_of(ghost, game.traffic) }
+  game.traffic.trips[try @followed]
+}
+
+// It draws back once a ghost has arrived, so that all the marks can be seen.
 pub fn advance(seconds: F32) {
-  if clock.now.tour is some(tour) and @followed is some(trip) {
+  if clock.now.tour is some(tour) and not tour.is_at_rest() and toured_trip() is some(trip) {
     parcel = game.traffic.track(trip, F32(tour.steps_taken()), F32(clock.now.time))
     @focus = @focus.mix(parcel, if @closeness == 0 { 1 } else { seconds * 4 })
     @closeness = min(@closeness + seconds * 0.7, 1)

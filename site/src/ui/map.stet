@@ -40,6 +40,7 @@ task draw {
       time: F32(clock.now.time),
       markers: @markers,
       chosen: camera.followed else @hovered,
+      asked: clock.asked,
     })
   }
 }

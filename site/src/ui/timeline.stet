@@ -24,7 +24,7 @@ task draw {
   loop {
     _ = await Window.next_frame()
     graphics.resize_to_display(canvas)
-    graph.draw(canvas, game.traffic, F32(clock.now.time), camera.followed)
+    graph.draw(canvas, game.traffic, F32(clock.now.time), camera.followed, clock.asked?.ghost())
     @size = device.size_of(canvas)
   }
 }

@@ -1,0 +1,61 @@
+// Asking why an acorn was left behind, as the map and the chart show it.
+import test_tabs { BrowserTab, TestColor, becomes_true, css, wait }
+import ../looking { brightness, look, look_at_chart, open_page, redraw, spot }
+import ./asking { ride_to_the_end, turn_answer }
+
+with test_tabs
+
+fn is_clash_red(color: TestColor) -> Bool { color.r > 200 and color.g < 40 and color.b < 80 }
+
+fn is_pale_blue(color: TestColor) -> Bool { brightness(color) > 180 and color.b > color.r }
+
+// Lets the map draw back, and then draws it.
+fn settle(tab: BrowserTab) {
+  wait(1s)
+  tab.set_frame_rate(60)
+  wait(100ms)
+  redraw(tab)
+}
+
+test "a ghost, its route and its clashes stay after its ride, and go when the dial turns" {
+  set_time_limit(480s)
+  tab = open_page()
+  turn_answer(tab, "Wed", 11)
+  tab.set_frame_rate(10)
+  tab.click("Why? Birchley → Dimmock")
+  ride_to_the_end(tab)
+  settle(tab)
+
+  // These are the pieces of the eastbound line, from one before the bridge's western junction.
+  pieces = List.filled_by(6, i => spot(8 + i, 6, east: 0.5, south: -0.15))
+  (route, ghost) = (spot(3, 11, east: 0.5, south: -0.15), spot(17, 10, south: -0.42))
+  expect pieces.map(at => is_clash_red(look(tab, at))) == [false, true, true, true, true, true]
+  expect is_pale_blue(look(tab, route)) and is_pale_blue(look(tab, ghost))
+  expect is_clash_red(look_at_chart(tab, 13.375, 11.5, reach: 0.0))
+  expect is_pale_blue(look_at_chart(tab, 22.5, 3.5))
+
+  tab.type("Bygone Tunnel", "12")
+  redraw(tab)
+  expect not pieces.any(at => is_clash_red(look(tab, at)))
+  expect not is_pale_blue(look(tab, route)) and not is_pale_blue(look(tab, ghost))
+  expect not is_clash_red(look_at_chart(tab, 13.375, 11.5, reach: 0.0))
+  expect not is_pale_blue(look_at_chart(tab, 22.5, 3.5))
+}
+
+fn pixels_between_villages(tab: BrowserTab) -> F64 {
+  tab.bounding_box(css(".sign", text: "Dimmock")).x
+    - tab.bounding_box(css(".sign", text: "Birchley")).x
+}
+
+test "the map closes in on a ghost, and the clock runs back while it's in the tunnel" {
+  set_time_limit(480s)
+  tab = open_page()
+  turn_answer(tab, "Wed", 10)
+  tab.set_frame_rate(10)
+  from_afar = pixels_between_villages(tab)
+  tab.click("Why? Birchley → Dimmock")
+  expect becomes_true(10s, () => tab.texts(css("#clock")) == ["18:45"])
+  expect (pixels_between_villages(tab) / from_afar - 1.6).abs() < 0.05
+  expect becomes_true(5s, () => tab.count(css("li.ahead")) == 1)
+  expect tab.texts(css("#clock")) == ["09:00"]
+}
