@@ -6,6 +6,7 @@ pub const tunnels: [Literal; _] = ["#b98cff", "#3ff0c8", "#ff8a4c"]
 
 pub const jam: Rgb = srgb(0xff3b24)
 pub const ghost: Rgb = srgb(0xd6f0ff)
+pub const reach: Rgb = srgb(0xffe95c)
 pub const clash: Rgb = srgb(0xf01030)
 
 pub fn of_order(order: Size) -> Rgb { from_css(orders[order]) }

@@ -4,6 +4,7 @@ import graphics as g
 import shading { Camera2d, Quad, Rgb, Rgba, Vec2, abs, gray, rgb, smoothstep, vec2 }
 import ../rules/country { Country }
 import ../rules/grid { Place }
+import ../rules/inquiry { Inquiry }
 import ../rules/network { Network }
 import ../rules/stops { place_of, tick_of }
 import ./acorn { Acorn }
@@ -94,6 +95,32 @@ pub fn pegs(country: Country, under: Place) -> List<Glow> {
   }
 
   glows
+}
+
+// For a parcel with no way, a light on each place that it could reach, and a ring around the one
+// that it can't. They're drawn over the acorns, and show as well at noon as at night.
+pub fn draw_gap(edit pass: g.RenderPass, inquiry: Inquiry) {
+  :no_way(places) = inquiry.finding else return
+  pass.draw_quads(
+    gpu.Buffer.of(places.map(center_of)),
+    :alpha,
+    at => Quad.square(at, 0.5),
+    (pixel, at) => {
+      distance = (pixel.position_2d() - at).length()
+      colors.reach.mix(shading.white, smoothstep(0.16, 0.1, distance))
+        .with_alpha(smoothstep(0.48, 0.14, distance))
+    },
+  )
+  pass.draw_quads(
+    gpu.Buffer.of([center_of(inquiry.parcel.to)]),
+    :alpha,
+    at => Quad.square(at, 0.9),
+    (pixel, at) => {
+      aside = abs((pixel.position_2d() - at).length() - 0.7)
+      colors.clash.mix(shading.white, smoothstep(0.05, 0.08, aside))
+        .with_alpha(smoothstep(0.13, 0.1, aside))
+    },
+  )
 }
 
 pub fn draw_rings(edit pass: g.RenderPass, glows: [Glow]) {

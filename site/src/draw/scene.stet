@@ -75,6 +75,7 @@ pub fn Scene.draw(self, canvas: HTMLCanvasElement, traffic: Traffic, cue: Cue) {
     lights.draw_rings(edit pass, rings)
     strands.draw(edit pass, overhead, shot.pixel_size)
     draw_acorns(edit pass, acorns, shot)
+    if cue.asked is some(inquiry) { lights.draw_gap(edit pass, inquiry) }
     if ghost is some(one) {
       crosses = ghosts.crosses(ghosts.clash_spots(one, traffic.railway), 0.15)
       strands.draw(edit pass, crosses, shot.pixel_size)

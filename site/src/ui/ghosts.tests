@@ -59,3 +59,31 @@ test "the map closes in on a ghost, and the clock runs back while it's in the tu
   expect becomes_true(5s, () => tab.count(css("li.ahead")) == 1)
   expect tab.texts(css("#clock")) == ["09:00"]
 }
+
+// The places that are lit, of these.
+fn lit(tab: BrowserTab, places: [(Int, Int)]) -> List<(Int, Int)> {
+  places.filter(((column, row)) => brightness(look(tab, spot(column, row))) > 250)
+}
+
+fn is_ringed(tab: BrowserTab, column: Int, row: Int) -> Bool {
+  is_clash_red(look(tab, spot(column, row, south: 0.7)))
+}
+
+test "with no way, the places in reach are lit, and the destination is ringed" {
+  set_time_limit(480s)
+  tab = open_page()
+  tab.click("Fri")
+  tab.type("Time of day", "720")
+  (first, second) = (List.filled_by(6, i => (2 + i, 3)), List.filled_by(6, i => (12 + i, 3)))
+  places = first + second + [(1, 3), (8, 3), (11, 3), (10, 9), (16, 6)]
+
+  tab.click("Why? Ashby → Cobnut")
+  redraw(tab)
+  expect lit(tab, places) == first + second and is_ringed(tab, 10, 9) and not is_ringed(tab, 2, 3)
+  tab.click("Why? Birchley → Ashby")
+  redraw(tab)
+  expect lit(tab, places) == second and is_ringed(tab, 2, 3) and not is_ringed(tab, 10, 9)
+  tab.click("Stop following")
+  redraw(tab)
+  expect lit(tab, places) == [] and not is_ringed(tab, 2, 3)
+}
