@@ -123,10 +123,15 @@ pub fn Traffic.track(self, trip: Trip, steps: F32, time: F32) -> Vec2 {
   center_of(place_of(ride[step])).mix(center_of(place_of(ride[step + 1])), steps - F32(step))
 }
 
-// The trip of the acorn that's under a point, if that one is booked.
-pub fn Traffic.trip_at(self, at: Vec2, time: F32) -> Size? {
+// An acorn, by its position in the timetable's bookings or in its refusals.
+pub type Pick = booked(Size) | refused(Size)
+
+// The acorn that's under a point.
+pub fn Traffic.pick(self, at: Vec2, time: F32) -> Pick? {
   nearest = try @acorns(time).min_by(acorn => (acorn.center() - at).length())
-  if (nearest.center() - at).length() < 0.45 { Size(try nearest.booking) } else { none }
+  if (nearest.center() - at).length() >= 0.45 { return none }
+  if nearest.booking is some(trip) { return Pick.booked(Size(trip)) }
+  Pick.refused(try @strays.find_where(stray => stray.on_shelf == nearest.at))
 }
 
 fn Traffic.locate(self, trip: Trip, whereabouts: Whereabouts, time: F32) -> Acorn {

@@ -1,4 +1,5 @@
 import ../days/week { Weekday }
+import ../rules/plan { Sketch }
 import ./threads
 
 fn solved_traffic(day: Weekday) -> Traffic {
@@ -93,4 +94,18 @@ test "every trip through a tunnel is shown once, in that tunnel's color" {
   }
 
   expect not expected.is_empty() and traffic.passages == expected
+}
+
+test "each acorn on a shelf is picked for itself, whether it's booked or refused" {
+  puzzle = week.puzzle_for(:wednesday)
+  plan = puzzle.start.rebuilt(Sketch { ..puzzle.answer, hours: [11] })
+  traffic = Traffic(plan, puzzle.book(plan))
+  middle = vec2(0, -piled_size * 0.6)
+  expect traffic.strays.size == 3
+  for i, stray in traffic.strays {
+    expect traffic.pick(stray.on_shelf + middle, 0) == :refused(i)
+  }
+
+  for i, trip in traffic.trips { expect traffic.pick(trip.on_shelf + middle, 0) == :booked(i) }
+  expect traffic.pick(center_of(0), 0) is none
 }

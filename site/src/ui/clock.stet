@@ -15,7 +15,6 @@ pub var now = Playback(opening_tick)
 // At most one of these is on show: a booked parcel's ride, or the reason that one was refused.
 pub live followed = if @asked is none { @now.tour?.booking } else { none }
 pub live asked = @now.inquiry
-pub live is_following = @followed is not none or @asked is not none
 
 pub fn play(heading: Heading) { @now.play(heading) }
 

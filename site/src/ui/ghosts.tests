@@ -1,7 +1,7 @@
 // Asking why an acorn was left behind, as the map and the chart show it.
 import test_tabs { BrowserTab, TestColor, becomes_true, css, wait }
-import ../looking { brightness, look, look_at_chart, open_page, redraw, spot }
-import ./asking { ride_to_the_end, turn_answer }
+import ../looking { brightness, drag, look, look_at_chart, open_page, redraw, spot }
+import ./asking { ride_to_the_end, ticket, turn_answer }
 
 with test_tabs
 
@@ -86,4 +86,20 @@ test "with no way, the places in reach are lit, and the destination is ringed" {
   tab.click("Stop following")
   redraw(tab)
   expect lit(tab, places) == [] and not is_ringed(tab, 2, 3)
+}
+
+test "a click on a refused acorn asks about it, and a drag from it lays track" {
+  set_time_limit(480s)
+  tab = open_page()
+  shelf = spot(8, 2, east: -1.2, south: -0.5)
+  drag(tab, [shelf])
+  redraw(tab)
+  expect ticket(tab)[0] == "Left behind: the 10:00 Cobnut → Dimmock, due by 08:00"
+  expect lit(tab, [(7, 2), (8, 2), (9, 2), (13, 2), (8, 12)]) == [(8, 2)] and is_ringed(tab, 8, 12)
+  expect tab.texts(css("#rail-left")) == ["27 of 72 to spare"]
+
+  // The gap can also be filled while it's on show. The shelf is nearest to column 6 of row 1.
+  if each(true, false) { tab.click("Stop following") }
+  drag(tab, [shelf, spot(10, 2)])
+  expect ticket(tab) == [] and tab.texts(css("#rail-left")) == ["23 of 72 to spare"]
 }

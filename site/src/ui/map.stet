@@ -6,6 +6,7 @@ import ../draw/colors
 import ../draw/layout { center_of }
 import ../draw/lights { Glow }
 import ../draw/scene { Cue, Scene }
+import ../draw/traffic { Pick }
 import ./camera
 import ./clock
 import ./cursor
@@ -17,9 +18,10 @@ import ./stroke
 var screen: HTMLCanvasElement? = none
 
 live markers = cursor.markers + (pegs_under(pointer.hover) else [])
-live hovered = trip_under(pointer.hover)
+live hovered = acorn_under(pointer.hover)
+live hovered_trip: Size? = if @hovered is some(:booked(trip)) { trip } else { none }
 
-fn trip_under(at: Vec2?) -> Size? { game.traffic.trip_at(try at, F32(clock.now.time)) }
+fn acorn_under(at: Vec2?) -> Pick? { game.traffic.pick(try at, F32(clock.now.time)) }
 
 fn pegs_under(at: Vec2?) -> List<Glow>? {
   country = game.plan.country
@@ -39,7 +41,7 @@ task draw {
       viewport: camera.viewport,
       time: F32(clock.now.time),
       markers: @markers,
-      chosen: camera.followed else @hovered,
+      chosen: camera.followed else @hovered_trip,
       asked: clock.asked,
     })
   }

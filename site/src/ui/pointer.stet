@@ -2,6 +2,7 @@
 import shading { Vec2, vec2 }
 import extra/gestures
 import widgets/toasts
+import ../draw/traffic { Pick }
 import ./camera
 import ./clock
 import ./game
@@ -16,8 +17,8 @@ var pointers = gestures.Pointers.new()
 var drawing: Stroke? = none
 pub live is_drawing = @drawing is not none
 
-// The trip of the acorn that was pressed on, which may have rolled on by the time it's let go.
-var pressed: Size? = none
+// The acorn that was pressed on, which may have rolled on by the time it's let go.
+var pressed: Pick? = none
 
 pub fn choose(chosen: Tool) { @tool = chosen }
 
@@ -29,11 +30,12 @@ pub fn press(event: PointerEvent) {
   @pointers.press(event)
   abandon_stroke()
   if @pointers.count() > 1 { return }
-  @pressed = game.traffic.trip_at(point_of(event), F32(clock.now.time))
+  @pressed = game.traffic.pick(point_of(event), F32(clock.now.time))
+  was_touring = clock.now.tour is not none
+  clock.stop_following()
 
-  // The view is about to draw back, or to grow as the ticket goes, so this is no time to begin a
-  // stroke.
-  if clock.is_following { return clock.stop_following() }
+  // The view is about to draw back, so this is no time to begin a stroke.
+  if was_touring { return }
   is_lifting = @tool == :lift or event.shift or event.button == 2
   if is_lifting { @pressed = none }
   @drawing = Stroke(if is_lifting { :lift } else { :lay }, game.plan, point_of(event))
@@ -54,14 +56,22 @@ pub fn move(event: PointerEvent) {
 pub fn release(event: PointerEvent) {
   is_tap = @pointers.lift(event)
   if @pointers.count() > 0 { return }
-  if is_tap and @pressed is some(trip) and game.timetable.bookings.get(trip) is some(booking) {
+  if is_tap and @pressed is some(acorn) {
     abandon_stroke()
-    return clock.follow(booking)
+    return tap(acorn)
   }
 
   var line = @drawing.take() else return
   line.move_to(point_of(event), is_end: true)
   finish(line)
+}
+
+// The board may have changed since the press, and the acorn be gone.
+fn tap(acorn: Pick) {
+  match acorn {
+    :booked(i) => clock.follow(game.timetable.bookings.get(i) else return)
+    :refused(i) => clock.ask_about(game.timetable.refused.get(i) else return)
+  }
 }
 
 pub fn finish(line: Stroke) {
@@ -85,9 +95,10 @@ fn abandon_stroke() {
   game.drop_preview()
 }
 
-// The keyboard, another finger or another tab can change the board in the middle of a stroke.
+// The keyboard, another finger or another tab can change the board in the middle of a stroke. And
+// in a narrow window the map can grow as a ticket goes, which would be taken for a drag.
 task end_stale_stroke {
-  restart on game.puzzle, game.settled
+  restart on game.puzzle, game.settled, camera.viewport.size
 
   abandon_stroke()
 }

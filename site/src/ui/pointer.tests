@@ -40,6 +40,25 @@ test "a mouse that passes over the map doesn't draw with a finger that's resting
   expect rail_left(tab) == untouched
 }
 
+test "a tap asks about a refused acorn, and the tap that puts its ticket away lays no track" {
+  set_time_limit(480s)
+  tab = open_page()
+  tab.resize(720, 800)
+  wait(50ms)
+  (map, shelf) = (css("#map"), pixel_at(tab, spot(8, 2, east: -1.2, south: -0.5)))
+  height = tab.bounding_box(map).height
+  tab.finger_down(map, shelf.x, shelf.y)
+  tab.finger_up()
+  wait(50ms)
+  expect tab.is_visible("Stop following") and tab.bounding_box(map).height < height - 100.0
+
+  // The map grows back under the finger.
+  tab.finger_down(map, 400.0, 300.0)
+  wait(100ms)
+  tab.finger_up()
+  expect not tab.is_visible("Stop following") and rail_left(tab) == untouched
+}
+
 // Slides a finger between these pixels just as the map begins to draw back, and returns what's then
 // saved. It's undone afterward.
 fn built_by(tab: BrowserTab, pixels: [(F64, F64)], is_disturbed: Bool) -> Text? {
