@@ -187,3 +187,9 @@ test "the buttons work by keyboard" {
   tab.press("escape")
   expect ticket(tab) == []
 }
+
+test "the help explains Why?" {
+  tab = open_tab("/")
+  tab.click("Help")
+  expect tab.texts(css(".advice li")).any(line => line.contains("Why?") and line.contains("ghost"))
+}

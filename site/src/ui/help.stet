@@ -14,6 +14,10 @@ const advice: List<Text> = [
   "Acorns are booked with the earliest deadline first. Each gets the shortest ride that's still "
     + "free, counted by how much it ages. If there's none, it stays at home and withers.",
   "A faint thread joins an acorn to its own earlier self. Click one to live its day with it.",
+  "To see why an acorn was left behind, click it on its shelf, or press \"Why?\" on its card or in "
+    + "the ledger. Its pale ghost takes the best ride that it could have had, and a red cross marks "
+    + "each step that another acorn had booked first. If there's no way at all, the map lights the "
+    + "places that it could reach, and rings the one that it needs.",
   "The chart shows every ride, with time running to the right. Drag along it to scrub the day.",
 ]
 
