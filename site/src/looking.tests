@@ -41,7 +41,8 @@ pub fn look(tab: BrowserTab, at: Vec2) -> TestColor {
   tab.color_at(css("#map"), pixel.x, pixel.y)
 }
 
-// The reddest pixel of the chart that's within `reach` of this hour and this distance from the west.
+// The reddest pixel of the chart that's within `reach` of this hour and this distance from the
+// west.
 pub fn look_at_chart(tab: BrowserTab, hour: F64, east: F64, reach: F64 = 1.0) -> TestColor {
   box = tab.bounding_box(css("#chart"))
   (x, y) = (box.width * hour / 24.0, box.height * (east + 0.5) / 20.5)

@@ -79,7 +79,11 @@ pub fn Chart.draw(
     if ghost is some(one) {
       @pick_out(edit pass, one.booking, colors.ghost, pixel_size)
       red = @bold_lines(one.clashes(), colors.clash)
-      strands.draw(edit pass, red + ghosts.crosses(red.map(line => line.point(0.5)), 0.06), pixel_size)
+      strands.draw(
+        edit pass,
+        red + ghosts.crosses(red.map(line => line.point(0.5)), 0.06),
+        pixel_size,
+      )
     }
 
     strands.draw(edit pass, [needle], pixel_size)

@@ -3,6 +3,7 @@ import ../days/week { Weekday }
 import ./day { clock_text }
 import ./network { Hours }
 import ./plan { Sketch }
+import ./stops { stop_at }
 import ./timetable {
   Setting, Visit, is_passage, is_wait, patch_place, plain_steps, preference, random_patch, route,
 }
@@ -65,9 +66,12 @@ test "a late ghost has the railway to itself" {
 test "a parcel with no way reaches only what lies onward, since a tunnel runs one way" {
   puzzle = week.puzzle_for(:friday)
   timetable = puzzle.book(puzzle.start)
-  expect ask(timetable, 3, "11:00").finding
-    == :no_way([62, 63, 64, 65, 66, 67, 72, 73, 74, 75, 76, 77])
-  expect ask(timetable, 1, "10:00").finding == :no_way([72, 73, 74, 75, 76, 77])
+  (:no_way(from_ashby), :no_way(from_birchley)) = (
+    ask(timetable, 3, "11:00").finding,
+    ask(timetable, 1, "10:00").finding,
+  ) else panic("there's a way")
+  expect from_ashby.sorted() == [62, 63, 64, 65, 66, 67, 72, 73, 74, 75, 76, 77]
+  expect from_birchley.sorted() == [72, 73, 74, 75, 76, 77]
 }
 
 test "a hold-up ends at a free step, or where the holder changes" {

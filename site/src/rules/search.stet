@@ -103,8 +103,26 @@ pub fn reachable(atlas: Atlas, start: Stop) -> List<Bool> {
 
   var notes = Notes(start), frontier: List<Stop> = [start], level: Size = 0
   while not frontier.is_empty() {
+    invariant is_explored(atlas, notes, level) and is_frontier(notes, frontier, level)
+    invariant leads_back(atlas, start, notes)
+    invariant level + frontier.size + unseen_count(notes) <= stop_count
+
     frontier = spread(atlas, start, edit notes, frontier, level)
     level += 1
+  }
+
+  prove every path: List<Stop> {
+    if is_path(atlas, start, path) { notes.depth[path[path.size - 1]] != unseen }
+  } by {
+    sees_paths(atlas, start, notes, level, path, path.size - 1)
+  }
+
+  prove every stop: Stop {
+    if notes.depth[stop] != unseen {
+      any path: List<Stop> { is_path(atlas, start, path) and path[path.size - 1] == stop }
+    }
+  } by {
+    has_path(atlas, start, notes, stop)
   }
 
   notes.depth.map(depth => depth != unseen)
@@ -185,4 +203,29 @@ proof fn sees_paths(atlas: Atlas, start: Stop, notes: Notes, level: Int, path: [
   claim 0 <= notes.depth[path[step]] <= step
 
   if step > 0 { sees_paths(atlas, start, notes, level, path, step - 1) }
+}
+
+// A path leads to each stop that the search has seen.
+proof fn has_path(atlas: Atlas, start: Stop, notes: Notes, stop: Stop) {
+  require leads_back(atlas, start, notes) and 0 <= notes.depth[stop] < stop_count
+  claim any path: List<Stop> { is_path(atlas, start, path) and path[path.size - 1] == stop }
+
+  spec path = way_to(notes, stop, notes.depth[stop])
+  way_is_path(atlas, start, notes, stop, notes.depth[stop])
+  prove is_path(atlas, start, path) and path[path.size - 1] == stop
+}
+
+spec fn way_to(notes: Notes, stop: Stop, steps: Int) -> [Stop] {
+  if steps <= 0 { [stop] } else { way_to(notes, notes.came_from[stop], steps - 1) + [stop] }
+}
+
+proof fn way_is_path(atlas: Atlas, start: Stop, notes: Notes, stop: Stop, steps: Int) {
+  require leads_back(atlas, start, notes) and steps == notes.depth[stop] and steps >= 0
+
+  spec path = way_to(notes, stop, steps)
+  claim is_path(atlas, start, path) and path.size == steps + 1 and path[steps] == stop
+
+  if steps > 0 {
+    way_is_path(atlas, start, notes, notes.came_from[stop], steps - 1)
+  }
 }

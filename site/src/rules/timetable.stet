@@ -203,6 +203,22 @@ pub fn Timetable.room_for(self, parcel: Parcel) -> Atlas {
   atlas
 }
 
+// The position of the booking that had this step when the parcel's turn came.
+pub fn Timetable.holder_for(self, parcel: Parcel, from: Stop, to: Stop) -> Size? {
+  claim (result is none) == not is_booked(ahead_of(parcel, @bookings), from, to)
+  claim if result is some(holder) {
+    holder < @bookings.size
+      and not goes_before(parcel, @bookings[holder].parcel)
+      and takes_room(@bookings[holder].ride, from, to)
+  }
+
+  if is_wait(from, to) { return none }
+  @bookings.find_where(booking => {
+    booking.parcel.turn() <= parcel.turn()
+      and any i in 1..booking.ride.size { booking.ride[i - 1] == from and booking.ride[i] == to }
+  })
+}
+
 // No parcel is refused for the sake of one that could have waited. Whatever ride it might have had
 // is blocked by a parcel that's due no later than it is.
 pub proof fn urgent_parcels_never_give_way(timetable: Timetable, parcel: Parcel, ride: [Stop]) {
