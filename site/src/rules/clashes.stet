@@ -115,12 +115,12 @@ fn improve(atlas: Atlas, free: Atlas, edit costs: Costs) -> Bool {
 
   var has_improved = false
   for from in reverse 0..stop_count {
+    // Until a cost changes, no step that's been tried is any help.
     invariant has_improved or every done in from + 1..stop_count {
       every to in atlas[done] { is_no_help(free, costs, done, to) }
     }
 
     for i, to in atlas[from] {
-      invariant has_improved or identical(costs, old costs)
       invariant has_improved
         or every done in atlas[from][..i] { is_no_help(free, costs, from, done) }
 

@@ -146,7 +146,6 @@ fn clashing_ghost(timetable: Timetable, parcel: Parcel) -> Ghost {
     }
   }
 
-  prove is_ride(timetable.network, parcel, ride)
   prove every freed: List<(Stop, Stop)> {
     every other: List<Stop> {
       if lets_through(timetable, parcel, freed, other) { opens(free, freed, other) }

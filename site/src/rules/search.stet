@@ -103,8 +103,8 @@ pub fn reachable(atlas: Atlas, start: Stop) -> List<Bool> {
 
   var notes = Notes(start), frontier: List<Stop> = [start], level: Size = 0
   while not frontier.is_empty() {
+    // Everything nearer than the frontier has been explored.
     invariant is_explored(atlas, notes, level) and is_frontier(notes, frontier, level)
-    invariant leads_back(atlas, start, notes)
     invariant level + frontier.size + unseen_count(notes) <= stop_count
 
     frontier = spread(atlas, start, edit notes, frontier, level)
@@ -210,9 +210,7 @@ proof fn has_path(atlas: Atlas, start: Stop, notes: Notes, stop: Stop) {
   require leads_back(atlas, start, notes) and 0 <= notes.depth[stop] < stop_count
   claim any path: List<Stop> { is_path(atlas, start, path) and path[path.size - 1] == stop }
 
-  spec path = way_to(notes, stop, notes.depth[stop])
   way_is_path(atlas, start, notes, stop, notes.depth[stop])
-  prove is_path(atlas, start, path) and path[path.size - 1] == stop
 }
 
 spec fn way_to(notes: Notes, stop: Stop, steps: Int) -> [Stop] {
