@@ -166,6 +166,21 @@ test "whatever stops following an acorn ends an answer, with a ghost or without"
   expect ticket(tab) == []
 }
 
+test "an answer goes when another tab moves on to a country that lacks its villages" {
+  set_time_limit(480s)
+  tab = open_tab("/")
+  tab.click("Sun")
+  tab.click("Show an answer")
+  tab.type("Bygone Tunnel", "1")
+  tab.type("Erstwhile Tunnel", each("0", "1"))
+  tab.click("Why? {tab.texts(css("li:has(.trouble) strong"))[0]}")
+  wait(1s)
+  expect ticket(tab) != []
+  open_tab("/").click("Another country")
+  wait(200ms)
+  expect ticket(tab) == [] and tab.texts(css("h2")) == ["Sunday Special No. 2"]
+}
+
 test "the buttons work by keyboard" {
   set_time_limit(480s)
   tab = open_answer("Tue", 2)
