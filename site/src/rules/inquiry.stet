@@ -1,4 +1,5 @@
-// Why one parcel was refused. This only reads the timetable, so asking can change nothing.
+// Why one parcel was refused, if it still is. This only reads the timetable, so asking can change
+// nothing.
 import ./clashes { clashes_on, least_clashing_path, opens }
 import ./day { last_tick }
 import ./grid { Place }
@@ -15,13 +16,19 @@ import ./verdict { could_arrive }
 pub data Ghost { booking: Booking, holders: List<Size?> }
   where holders.size == booking.ride.size - 1
 
-// `no_way` has the places that the parcel could reach.
-pub type Finding = fully_booked(Ghost) | late(Ghost) | no_way(List<Place>)
+// `no_way` has the places that the parcel could reach. It's `on_time` once the player has built a
+// railway that has room for it.
+pub type Finding = fully_booked(Ghost) | late(Ghost) | no_way(List<Place>) | on_time(Booking)
 
 pub data Inquiry { parcel: Parcel, finding: Finding }
 
 pub fn Inquiry.ghost(self) -> Ghost? {
   if @finding is :fully_booked(ghost) | :late(ghost) { ghost } else { none }
+}
+
+// The ride that there is to follow, whether it's the ghost's or the parcel's own.
+pub fn Inquiry.ride(self) -> Booking? {
+  if @finding is :on_time(booking) { booking } else { @ghost()?.booking }
 }
 
 // How many of the ride's steps were already booked when the parcel's turn came.
@@ -100,8 +107,16 @@ spec fn are_in_reach(network: Network, parcel: Parcel, places: [Place]) -> Bool 
 }
 
 pub fn inquire(timetable: Timetable, parcel: Parcel) -> Inquiry {
-  require timetable.refused.has(parcel)
+  require timetable.refused.has(parcel) or timetable.bookings.any(one => one.parcel == parcel)
   claim result.parcel == parcel
+  claim if result.ride() is some(booking) { booking.parcel == parcel }
+
+  // A parcel that's left behind is never called on time, and one that's booked has no ghost.
+  claim (result.finding is :on_time(_)) == not timetable.refused.has(parcel)
+  claim if result.finding is :on_time(booking) {
+    timetable.bookings.has(booking) and is_ride(timetable.network, parcel, booking.ride)
+  }
+
   claim if result.finding is :fully_booked(ghost) {
     ghost.booking.parcel == parcel
       and ghost.names_true_holders(timetable)
@@ -119,6 +134,11 @@ pub fn inquire(timetable: Timetable, parcel: Parcel) -> Inquiry {
 
   claim if result.finding is :no_way(places) {
     are_in_reach(timetable.network, parcel, places) and not places.has(parcel.to)
+  }
+
+  if not timetable.refused.has(parcel) {
+    booking = timetable.bookings.first_where(one => one.parcel == parcel) else panic("it's booked")
+    return Inquiry { parcel, finding: :on_time(booking) }
   }
 
   network = timetable.network

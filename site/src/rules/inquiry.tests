@@ -74,6 +74,17 @@ test "a parcel with no way reaches only what lies onward, since a tunnel runs on
   expect from_birchley.sorted() == [72, 73, 74, 75, 76, 77]
 }
 
+test "one parcel can have no way, be late, be crowded out or be on time, as the dial turns" {
+  parcel = ask(answer_at(:wednesday, 11), 1, "21:45").parcel
+  expect inquire(answer_at(:wednesday, 0), parcel).ride() is none
+  expect inquire(answer_at(:wednesday, 10), parcel).finding is :late(_)
+
+  timetable = answer_at(:wednesday, 12)
+  answer = inquire(timetable, parcel)
+  expect answer.finding is :on_time(_) and answer.ghost() is none
+  expect answer.ride() == timetable.bookings.first_where(one => one.parcel == parcel)
+}
+
 test "a hold-up ends at a free step, or where the holder changes" {
   ghost = Ghost {
     booking: Booking {
@@ -161,6 +172,7 @@ fn expect_as_modeled(timetable: Timetable, parcel: Parcel) {
       expect ghost.booking.parcel == parcel and not ghost.clashes().is_empty()
       expect route(ghost.booking) == best?.visits and ghost.holders == best?.holders
     }
+    :on_time(_) => panic("it was refused")
   }
 }
 

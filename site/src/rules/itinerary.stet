@@ -79,6 +79,7 @@ pub fn what_is_wrong(inquiry: Inquiry, country: Country) -> Text {
       "{span_text(ghost.booking.arrival() - inquiry.parcel.due)} late, even on clear lines."
     :no_way(places) =>
       "There's no way there within the day. " + villages_in_reach(inquiry.parcel, places, country)
+    :on_time(booking) => "It has a ride now, and arrives at {clock_text(booking.arrival())}."
   }
 }
 
