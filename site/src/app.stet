@@ -9,7 +9,7 @@ import ./ui/header { Header }
 import ./ui/keys
 import ./ui/map { MapView }
 import ./ui/panel { Panel }
-import ./ui/ticket { GhostTicket, Ticket }
+import ./ui/ticket { QuestionTicket, Ticket }
 import ./ui/timeline { Timeline }
 
 view Page() {
@@ -18,8 +18,11 @@ view Page() {
     <MapView/>
     <Timeline/>
     <div class="side">
-      if camera.followed is some(trip) { <Ticket booking={game.timetable.bookings[trip]}/> }
-      if clock.asked is some(inquiry) { <GhostTicket inquiry={inquiry}/> }
+      if clock.asked is some(inquiry) {
+        <QuestionTicket inquiry={inquiry}/>
+      } else if camera.followed is some(trip) {
+        <Ticket booking={game.timetable.bookings[trip]}/>
+      }
       <Panel/>
     </div>
     <toasts.ToastList/>

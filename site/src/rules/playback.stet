@@ -1,8 +1,7 @@
 // Which moment of the finished day is on show, and how that moves.
 import ./day { Tick, last_tick }
-import ./inquiry { Inquiry }
 import ./stops { tick_of }
-import ./timetable { Booking }
+import ./timetable { Booking, Parcel }
 
 const ticks_per_second = 1.8
 const fast_pace = 4.0
@@ -14,23 +13,27 @@ pub table Heading | sign: F64 {
   forward         | 1.0
 }
 
-// `time` is in ticks, and has the fractions between them. While there's an `inquiry`, any tour is
-// its ghost's.
+// `time` is in ticks, and has the fractions between them. `question` is the parcel that the player
+// has asked about.
 pub type Playback {
   pub readonly time: F64,
   pub readonly heading: Heading = :forward,
   pub readonly tour: Tour? = none,
-  pub readonly inquiry: Inquiry? = none,
+  pub readonly question: Parcel? = none,
   pub is_fast: Bool = false,
 }
+  // While a question is open, any tour is of its answer, and so of the parcel that was asked about.
+  claim if @tour is some(tour) {
+    @question == if tour.is_answer { some(tour.booking.parcel) } else { none }
+  }
 
 pub fn Playback.new(start: Tick) -> Playback { Playback { time: F64(start) } }
 
-// A ghost that has arrived has nowhere further to go, so playing on rides it again.
+// An answer that has arrived has nowhere further to go, so playing on rides it again.
 pub fn Playback.play(edit self, heading: Heading) {
   @heading = heading
   if heading == :forward and @tour is some(tour) and tour.is_at_rest() {
-    @tour = Tour(tour.booking, @time, is_ghost: true)
+    @tour = Tour(tour.booking, @time, is_answer: true)
   }
 }
 
@@ -40,16 +43,40 @@ pub fn Playback.scrub_to(edit self, time: F64) {
 }
 
 pub fn Playback.follow(edit self, booking: Booking) {
-  (@heading, @tour, @inquiry) = (:forward, Tour(booking, @time), none)
+  (@heading, @tour, @question) = (:forward, Tour(booking, @time), none)
 }
 
-pub fn Playback.show(edit self, inquiry: Inquiry) {
-  @inquiry = inquiry
-  @tour = inquiry.ghost().map(ghost => Tour(ghost.booking, @time, is_ghost: true))
-  if @tour is not none { @heading = :forward }
+pub fn Playback.ask(edit self, parcel: Parcel) { (@tour, @question) = (none, parcel) }
+
+// Plays the ride that answers the question.
+pub fn Playback.set_off(edit self, ride: Booking) {
+  require @question == ride.parcel
+
+  (@heading, @tour) = (:forward, Tour(ride, @time, is_answer: true))
 }
 
-pub fn Playback.stop_following(edit self) { (@tour, @inquiry) = (none, none) }
+// The board has changed, and this is the answer's ride now. If it has none, the clock stops at the
+// end of the last one, or else is left alone.
+pub fn Playback.skip_to_end(edit self, ride: Booking?) {
+  require ride is none or @question == ride?.parcel
+  claim @question == old @question
+  claim @tour?.booking == ride and not @is_riding()
+  claim if ride is some(booking) { @time == F64(booking.arrival()) }
+  claim if ride is none and old @tour is none {
+    identical(self, old self)
+  } else {
+    @heading == :paused
+  }
+
+  last = (if ride is none { @tour?.booking } else { ride }) else return
+  (@time, @heading) = (F64(last.arrival()), :paused)
+  @tour = ride.map(booking => Tour.arrived(booking))
+}
+
+// Whether a parcel or a ghost is part of the way along its ride, even if that's paused.
+pub fn Playback.is_riding(self) -> Bool { @tour is some(tour) and not tour.is_at_rest() }
+
+pub fn Playback.stop_following(edit self) { (@tour, @question) = (none, none) }
 
 // The day plays in a loop, whichever way it's going.
 pub fn Playback.advance(edit self, seconds: F64) {
@@ -70,7 +97,7 @@ pub fn Playback.advance(edit self, seconds: F64) {
 // `times` are the moments to pass through, and `position` counts along them.
 pub type Tour {
   pub readonly booking: Booking,
-  is_ghost: Bool,
+  is_answer: Bool,
   times: List<F64>,
   position: F64 = 0.0,
 }
@@ -81,18 +108,24 @@ const steps_before_ride = 2.0
 // A leap in time takes as long to watch as this many ticks.
 const ticks_per_leap = 4.0
 
-fn Tour.new(booking: Booking, now: F64, is_ghost: Bool = false) -> Tour {
+fn Tour.new(booking: Booking, now: F64, is_answer: Bool = false) -> Tour {
   var times: List<F64> = [now, F64(max(booking.parcel.sent - 1, 0))]
   times += booking.ride.map(stop => F64(tick_of(stop)))
   times.push(F64(min(booking.arrival() + 1, last_tick)))
-  Tour { booking, is_ghost, times }
+  Tour { booking, is_answer, times }
+}
+
+fn Tour.arrived(booking: Booking) -> Tour {
+  var tour = Tour(booking, F64(booking.arrival()), is_answer: true)
+  tour.position = tour.arrival_position()
+  tour
 }
 
 // How many steps of its ride the parcel has taken. It's negative before the ride begins.
 pub fn Tour.steps_taken(self) -> F64 { @position - steps_before_ride }
 
-// A ghost is never delivered, so its tour goes no further than its arrival.
-pub fn Tour.is_at_rest(self) -> Bool { @is_ghost and @position >= @arrival_position() }
+// An answer stays on show, so its tour goes no further than its arrival.
+pub fn Tour.is_at_rest(self) -> Bool { @is_answer and @position >= @arrival_position() }
 
 fn Tour.arrival_position(self) -> F64 { steps_before_ride + F64(@booking.ride.size - 1) }
 

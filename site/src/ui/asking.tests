@@ -10,7 +10,7 @@ pub fn turn_answer(tab: BrowserTab, day: Str, hours: Int) {
   tab.type("Bygone Tunnel", "{hours}")
 }
 
-fn open_answer(day: Str, hours: Int) -> BrowserTab {
+pub fn open_answer(day: Str, hours: Int) -> BrowserTab {
   tab = open_tab("/")
   tab.set_frame_rate(10)
   turn_answer(tab, day, hours)
@@ -62,7 +62,7 @@ test "Monday's 17:30 is held up in the tunnel, and its holder can be followed" {
   expect tab.value("Bygone Tunnel") == "8"
 }
 
-test "Wednesday at 11 hours is stuck at the bridge, and the ticket stays until the dial turns" {
+test "Wednesday at 11 hours is stuck at the bridge, and 12 gets the same acorn through" {
   set_time_limit(480s)
   tab = open_answer("Wed", 11)
   expect tab.texts(css("#on-time")) == ["67 of 70 on time"]
@@ -85,7 +85,11 @@ test "Wednesday at 11 hours is stuck at the bridge, and the ticket stays until t
 
   expect tab.count(css("button", text: "Why?")) == 1
   tab.type("Bygone Tunnel", "12")
-  expect ticket(tab) == [] and tab.texts(css("#on-time")) == ["70 of 70 on time"]
+  expect tab.texts(css("#on-time")) == ["70 of 70 on time"]
+  expect ticket(tab)[..2] == [
+    "On time: the 21:45 Birchley → Dimmock, due by 15:45",
+    "It has a ride now, and arrives at 14:00.",
+  ]
   tab.click("Ledger")
   expect tab.count(css("button", text: "Why?")) == 0
 }
@@ -138,9 +142,19 @@ test "with no way, the ticket names the villages in reach, and the clock is left
   expect tab.texts(css("#clock")) == ["05:00"]
 }
 
-type Ending = button | escape | scrub | step | map_key | undo | other_day | other_tab
+type Ending =
+  | button
+  | escape
+  | scrub
+  | step
+  | map_key
+  | start_over
+  | answer
+  | other_day
+  | other_tab
+  | reload
 
-test "whatever stops following an acorn ends an answer, with a ghost or without" {
+test "all but building closes a question, with a ghost or without" {
   set_time_limit(480s)
   tab = open_answer("Wed", each(11, 0))
   tab.click("Why? Birchley → Dimmock")
@@ -152,7 +166,9 @@ test "whatever stops following an acorn ends an answer, with a ghost or without"
     :scrub => tab.type("Time of day", "300")
     :step => tab.press(".")
     :map_key => tab.press_in(css("#map"), "left")
-    :undo => tab.click("Undo")
+    :start_over => tab.click("Start over")
+    :answer => tab.click("Show an answer")
+    :reload => tab.reload()
     :other_day => tab.click("Tue")
     :other_tab => {
       other = open_tab("/")

@@ -24,7 +24,7 @@ fn toured_trip() -> Trip? {
   game.traffic.trips[try @followed]
 }
 
-// It draws back once a ghost has arrived, so that all the marks can be seen.
+// It draws back once an answer has arrived, so that all the marks can be seen.
 pub fn advance(seconds: F32) {
   if clock.now.tour is some(tour) and not tour.is_at_rest() and toured_trip() is some(trip) {
     parcel = game.traffic.track(trip, F32(tour.steps_taken()), F32(clock.now.time))

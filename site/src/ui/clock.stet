@@ -12,9 +12,13 @@ const opening_tick = 9 * ticks_per_hour
 
 pub var now = Playback(opening_tick)
 
-// At most one of these is on show: a booked parcel's ride, or the reason that one was refused.
-pub live followed = if @asked is none { @now.tour?.booking } else { none }
-pub live asked = @now.inquiry
+// The answer is worked out for whatever board is on show. `question` keeps it from reading `now`,
+// which changes at every frame.
+live question = @now.question
+pub live asked = @question.map(parcel => inquire(game.timetable, parcel))
+
+// The booked parcel whose ride is on show, which may be the one that was asked about.
+pub live followed = if @asked?.ghost() is none { @now.tour?.booking } else { none }
 
 pub fn play(heading: Heading) { @now.play(heading) }
 
@@ -24,7 +28,14 @@ pub fn toggle_speed() { @now.is_fast = not @now.is_fast }
 
 pub fn follow(booking: Booking) { @now.follow(booking) }
 
-pub fn ask_about(parcel: Parcel) { @now.show(inquire(game.timetable, parcel)) }
+pub fn ask_about(parcel: Parcel) {
+  @now.ask(parcel)
+  if @asked?.ride() is some(ride) { @now.set_off(ride) }
+}
+
+pub fn close_question() {
+  if @question is not none { stop_following() }
+}
 
 pub fn stop_following() { @now.stop_following() }
 
@@ -32,7 +43,7 @@ pub fn stop_following() { @now.stop_following() }
 task end_stale_tour {
   restart on game.plan
 
-  stop_following()
+  if @asked is some(inquiry) { @now.skip_to_end(inquiry.ride()) } else { stop_following() }
 }
 
 task keep_time {

@@ -5,6 +5,7 @@ import ../draw/traffic { Traffic }
 import ../rules/network { Hours }
 import ../rules/plan { Plan, Sketch }
 import ../rules/verdict
+import ./clock
 import ./progress { Work }
 
 pub var today = progress.last_day()
@@ -28,12 +29,14 @@ pub live is_solved = @timetable.refused.is_empty()
 
 // This saves no board, since another tab may have a newer one.
 pub fn open_day(day: Weekday) {
+  clock.close_question()
   progress.open_day(day)
   (@today, @seed, @built, @draft) = (day, progress.seed_for(day), progress.sketch_for(day), none)
   @history = saved_history(day)
 }
 
 pub fn open_sunday(number: u32) {
+  clock.close_question()
   (@seed, @built) = (number, progress.sunday_sketch(number))
   save()
   @history = saved_history(:sunday)
@@ -73,6 +76,7 @@ pub fn show_answer() { replace_board(@answered) }
 
 // One click does this, so a board of the player's own is saved for Undo.
 fn replace_board(given: Plan) {
+  clock.close_question()
   is_own = @settled != @puzzle.start and @settled != @answered
   build(given, replaced: if is_own { @settled.sketch() } else { none })
 }
@@ -100,6 +104,7 @@ task follow_other_tabs {
 
   (sketch, number) = (progress.sketch_for(@today) else return, progress.seed_for(@today))
   if number == @seed and @puzzle.start.rebuilt(sketch) == @settled { return }
+  clock.close_question()
   (@seed, @built, @draft) = (number, sketch, none)
   @history.clear()
 }

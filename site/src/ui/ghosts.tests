@@ -17,7 +17,7 @@ fn settle(tab: BrowserTab) {
   redraw(tab)
 }
 
-test "a ghost, its route and its clashes stay after its ride, and go when the dial turns" {
+test "a ghost, its route and its clashes stay after its ride, and go once it's booked" {
   set_time_limit(480s)
   tab = open_page()
   turn_answer(tab, "Wed", 11)

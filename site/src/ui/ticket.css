@@ -22,8 +22,10 @@ li { margin: 0; transition: opacity 0.3s; }
 button { align-self: start; font: inherit; color: #8a3524; }
 
 /* In a short window, it still needs room for some lines below what's wrong. */
-.refused { max-height: max(var(--ticket-room) - 1rem, 17em); background: #e2edf5; }
+.question { max-height: max(var(--ticket-room) - 1rem, 17em); }
+.refused { background: #e2edf5; }
 #wrong { margin-top: 0.3em; }
 #wrong p { margin: 0; }
-#wrong strong, .held { color: #9c1f12; }
+#wrong strong { color: #2f6114; }
+.refused #wrong strong, .held { color: #9c1f12; }
 #wrong + ol { border-top: 1px dashed #8f6d45; }

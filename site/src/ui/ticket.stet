@@ -14,15 +14,22 @@ pub view Ticket(booking: Booking) {
 }
 
 // What's wrong is above the lines, so that it doesn't scroll away with them.
-pub view GhostTicket(inquiry: Inquiry) {
+pub view QuestionTicket(inquiry: Inquiry) {
   live country = game.plan.country
-  live events = inquiry.ghost()
-      .map(ghost => itinerary.ghost_events(ghost, game.timetable.bookings, @country))
-    else []
+  live events = match inquiry.finding {
+    :fully_booked(ghost) | :late(ghost) =>
+      itinerary.ghost_events(ghost, game.timetable.bookings, @country)
+    :on_time(booking) => itinerary.events(booking, @country)
+    :no_way(_) => []
+  }
+
+  is_refused = inquiry.finding is not :on_time(_)
+  fate = if is_refused { "Left behind" } else { "On time" }
 
   <Slip
-    class="refused"
-    title="Left behind: {name_of(inquiry.parcel, @country)}, due by {clock_text(inquiry.parcel.due)}"
+    class="question"
+    class.refused={is_refused}
+    title="{fate}: {name_of(inquiry.parcel, @country)}, due by {clock_text(inquiry.parcel.due)}"
   >
     <div id="wrong" role="status">
       <p><strong>{itinerary.what_is_wrong(inquiry, @country)}</strong></p>
@@ -49,7 +56,7 @@ view Lines(events: [Event]) {
   // A paused ride doesn't restart this, so its lines can then be scrolled by hand.
   task show_last_inked {
     run while @lines is some(list)
-    restart on clock.now.tour?.steps_taken()
+    restart on clock.now.tour?.steps_taken(), events
 
     loop {
       await next_draw()
