@@ -4,11 +4,11 @@ import ./asking { open_answer, ride_to_the_end, ticket }
 
 with test_tabs
 
-fn is_paused_at(tab: BrowserTab, time: Str) -> Bool {
+pub fn is_paused_at(tab: BrowserTab, time: Str) -> Bool {
   tab.texts(css("#clock")) == [time] and tab.attribute("Pause", "aria-pressed") == "true"
 }
 
-fn is_all_inked(tab: BrowserTab) -> Bool { tab.count(css("li.ahead")) == 0 }
+pub fn is_all_inked(tab: BrowserTab) -> Bool { tab.count(css("li.ahead")) == 0 }
 
 test "the answer follows the dial, Undo and Redo, and is always about the same acorn" {
   set_time_limit(480s)

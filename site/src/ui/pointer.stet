@@ -31,11 +31,9 @@ pub fn press(event: PointerEvent) {
   abandon_stroke()
   if @pointers.count() > 1 { return }
   @pressed = game.traffic.pick(point_of(event), F32(clock.now.time))
-  was_touring = clock.now.tour is not none
-  clock.stop_following()
 
   // The view is about to draw back, so this is no time to begin a stroke.
-  if was_touring { return }
+  if clock.now.is_riding() { return clock.stop_following() }
   is_lifting = @tool == :lift or event.shift or event.button == 2
   if is_lifting { @pressed = none }
   @drawing = Stroke(if is_lifting { :lift } else { :lay }, game.plan, point_of(event))
@@ -63,6 +61,9 @@ pub fn release(event: PointerEvent) {
 
   var line = @drawing.take() else return
   line.move_to(point_of(event), is_end: true)
+
+  // With Lift, a click can take up a piece, and that's building.
+  if is_tap and line.after == line.before { clock.close_question() }
   finish(line)
 }
 

@@ -1,11 +1,12 @@
 import test_tabs { BrowserTab, css, wait }
-import ../looking { open_page, pixel_at, point, spot }
+import ../looking { drag, open_page, pixel_at, point, spot }
+import ./asking { ride_to_the_end, ticket, turn_answer }
 
 with test_tabs
 
 const untouched = "27 of 72 to spare"
 
-fn rail_left(tab: BrowserTab) -> Text { tab.texts(css("#rail-left"))[0] }
+pub fn rail_left(tab: BrowserTab) -> Text { tab.texts(css("#rail-left"))[0] }
 
 // Follows an acorn until the map has closed in on it.
 fn close_in(tab: BrowserTab) {
@@ -52,7 +53,7 @@ test "a tap asks about a refused acorn, and the tap that puts its ticket away la
   wait(50ms)
   expect tab.is_visible("Stop following") and tab.bounding_box(map).height < height - 100.0
 
-  // The map grows back under the finger.
+  // The map grows back when the ticket goes.
   tab.finger_down(map, 400.0, 300.0)
   wait(100ms)
   tab.finger_up()
@@ -90,4 +91,58 @@ test "a drag builds the same, however long it takes and whatever another pointer
   tab.click(each("Lay", "Lift"))
   pixels = [(300.0, 200.0), (360.0, 330.0), (520.0, 330.0)]
   expect built_by(tab, pixels, true) == built_by(tab, pixels, false)
+}
+
+// ## With a question open
+
+// Asks about Wednesday's 21:45, and waits until its ghost has arrived and the map has drawn back.
+fn open_question() -> BrowserTab {
+  tab = open_page()
+  turn_answer(tab, "Wed", 11)
+  tab.set_frame_rate(10)
+  tab.click("Why? Birchley → Dimmock")
+  ride_to_the_end(tab)
+  wait(1s)
+  tab
+}
+
+test "the answer is true of the board in the middle of a drag, and after one that's cut short" {
+  set_time_limit(480s)
+  tab = open_question()
+  asked = ticket(tab)
+
+  // Lifting Ashby's line frees the bridge, and lifting the bridge leaves no way.
+  tab.click("Lift")
+  point(tab, spot(7, 6))
+  tab.pointer_down()
+  point(tab, spot(7, 6, east: 0.6))
+  expect ticket(tab)[0] == "On time: the 21:45 Birchley → Dimmock, due by 15:45"
+  point(tab, spot(11, 6))
+  expect ticket(tab)
+    == [asked[0], "There's no way there within the day. It could reach no other village."]
+
+  tab.resize(1000, 700)
+  wait(300ms)
+  tab.pointer_up()
+  expect ticket(tab) == asked and rail_left(tab) == "3 of 32 to spare"
+}
+
+test "a click closes a question unless it lifts a piece, and a pinch or an idle drag doesn't" {
+  set_time_limit(480s)
+  tab = open_question()
+  (map, asked) = (css("#map"), ticket(tab))
+  drag(tab, [spot(6, 2), spot(7, 2), spot(6, 2)])
+  for finger in [1, 2] {
+    tab.finger_down(map, 300.0, 100.0 * F64(finger), finger: finger)
+  }
+
+  for finger in [1, 2] { tab.finger_up(finger: finger) }
+  expect ticket(tab) == asked and rail_left(tab) == "3 of 32 to spare"
+
+  tab.click("Lift")
+  drag(tab, [spot(3, 3, east: 0.5)])
+  expect ticket(tab)[0].contains("the 21:45") and rail_left(tab) == "4 of 32 to spare"
+  tab.click(each("Lay", "Lift"))
+  drag(tab, [spot(7, 2)])
+  expect ticket(tab) == [] and rail_left(tab) == "4 of 32 to spare"
 }
