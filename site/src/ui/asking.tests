@@ -147,7 +147,7 @@ type Ending =
   | escape
   | scrub
   | step
-  | map_key
+  | map_escape
   | start_over
   | answer
   | other_day
@@ -165,7 +165,7 @@ test "all but building closes a question, with a ghost or without" {
     :escape => tab.press("escape")
     :scrub => tab.type("Time of day", "300")
     :step => tab.press(".")
-    :map_key => tab.press_in(css("#map"), "left")
+    :map_escape => tab.press_in(css("#map"), "escape")
     :start_over => tab.click("Start over")
     :answer => tab.click("Show an answer")
     :reload => tab.reload()

@@ -57,16 +57,23 @@ pub fn hide() {
 
 pub fn press(event: KeyEvent) {
   if @listener.press(event, commands) is some(chosen) {
+    end_ride()
     run(chosen, event)
   } else {
     motion = gestures.key(event, 1.0, 1.0) else return
+    end_ride()
     camera.zoom(F32(motion.scale))
   }
 
-  clock.stop_following()
-
   // Someone who has clicked an acorn presses Escape too, and doesn't want the cursor.
   if event.key != "Escape" { show() }
+}
+
+// The key that ends a ride builds nothing, even if Play was pressed in the middle of a line.
+fn end_ride() {
+  if not clock.now.is_riding() { return }
+  clock.stop_following()
+  abandon_stroke()
 }
 
 fn run(chosen: Action, event: KeyEvent) {
@@ -77,7 +84,10 @@ fn run(chosen: Action, event: KeyEvent) {
     }
     :mark => mark(pointer.tool, event)
     :mark_to_lift => mark(:lift, event)
-    :cancel => abandon_stroke()
+    :cancel => {
+      abandon_stroke()
+      clock.close_question()
+    }
   }
 }
 

@@ -1,16 +1,19 @@
 import json
-import test_tabs { BrowserTab, css, open_tab }
+import test_tabs { BrowserTab, css, open_tab, wait }
 import ../days/monday
 import ../looking { brightness, look, open_page, redraw, show_time, spot }
 import ../rules/grid { Place, column_of, row_of }
 import ../rules/network { Track }
 import ../rules/plan { Sketch }
+import ./asking { open_answer, ride_to_the_end, ticket }
+import ./ghosts { lit }
+import ./pointer { rail_left }
 
 with test_tabs
 
 // Presses keys on the map, such as "right*6 enter". The cursor begins at Ashby, which is at column
 // 2 and row 4 on Monday.
-fn press_keys(tab: BrowserTab, keys: Str) {
+pub fn press_keys(tab: BrowserTab, keys: Str) {
   for word in keys.words() {
     (key, times) = word.cut('*')
     for _ in 0..(times?.to_int() else 1) { tab.press_in(css("#map"), key) }
@@ -110,4 +113,39 @@ test "Escape on the map stops following an acorn, and doesn't bring up the curso
   expect not tab.is_visible("Stop following") and tab.count(css(".prompt")) == 0
   press_keys(tab, "up")
   expect tab.count(css(".prompt")) == 1
+}
+
+test "with no way, the keys build and leave the question open, until Escape" {
+  set_time_limit(480s)
+  tab = open_page()
+  tab.click("Fri")
+  tab.type("Time of day", "720")
+  tab.click("Why? Birchley → Ashby")
+  asked = ticket(tab)
+  expect asked[0] == "Left behind: the 10:00 Birchley → Ashby, due by 05:00"
+  tab.press_in("Help", "tab")
+  press_keys(tab, "enter left enter + -")
+  redraw(tab)
+  in_reach = List.filled_by(6, i => (12 + i, 3))
+  expect rail_left(tab) == "19 of 30 to spare" and ticket(tab) == asked
+  expect lit(tab, in_reach + [(7, 3)]) == in_reach
+  press_keys(tab, "escape")
+  expect ticket(tab) == []
+}
+
+test "a key on the map closes a question and builds nothing, just while its ghost is riding" {
+  set_time_limit(480s)
+  tab = open_answer("Wed", 11)
+  tab.click("Why? Birchley → Dimmock")
+  asked = ticket(tab)
+  ride_to_the_end(tab)
+  press_keys(tab, "down enter down enter enter right")
+  expect ticket(tab) == asked and rail_left(tab) == "1 of 32 to spare"
+
+  // This plays the ride again, with the second piece still to be built.
+  press_keys(tab, "l")
+  wait(1s)
+  expect ticket(tab) == asked
+  press_keys(tab, each("enter", "left", "shift+enter", "+"))
+  expect ticket(tab) == [] and rail_left(tab) == "2 of 32 to spare"
 }

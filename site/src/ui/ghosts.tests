@@ -106,7 +106,7 @@ test "the map closes in on a ghost, and the clock runs back while it's in the tu
 }
 
 // The places that are lit, of these.
-fn lit(tab: BrowserTab, places: [(Int, Int)]) -> List<(Int, Int)> {
+pub fn lit(tab: BrowserTab, places: [(Int, Int)]) -> List<(Int, Int)> {
   places.filter(((column, row)) => brightness(look(tab, spot(column, row))) > 250)
 }
 
