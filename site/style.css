@@ -42,6 +42,9 @@ dialog.roomy { width: min(52rem, 94vw); max-width: none; }
 
   /* The map gives up as much height as it takes to have the ticket on the first screen. */
   main:has(article) { grid-template-rows: auto minmax(15rem, min(75vw, 70dvh)) auto minmax(var(--ticket-room), 1fr); height: 100dvh; }
+
+  /* The answer changes as the player builds, which mustn't move the controls below it. */
+  .question { height: var(--full-height); }
   main > header { flex-wrap: wrap; gap: 0; }
   [role=tablist] { order: 1; width: 100%; }
 }

@@ -22,7 +22,8 @@ li { margin: 0; transition: opacity 0.3s; }
 button { align-self: start; font: inherit; color: #8a3524; }
 
 /* In a short window, it still needs room for some lines below what's wrong. */
-.question { max-height: max(var(--ticket-room) - 1rem, 17em); }
+.question { --full-height: max(var(--ticket-room) - 1rem, 17em); max-height: var(--full-height); }
+.question > button { margin-top: auto; }
 .refused { background: #e2edf5; }
 #wrong { margin-top: 0.3em; }
 #wrong p { margin: 0; }

@@ -4,7 +4,8 @@ import ../days/tuesday
 import ../draw/layout { center_of }
 import ../draw/lights
 import ../draw/traffic { Traffic }
-import ../looking { open_page }
+import ../looking { drag, open_page, point, spot }
+import ./pointer { rail_left }
 
 with test_tabs
 
@@ -214,4 +215,51 @@ test "on a phone, a card's Why? comes back up to the map and the ticket" {
   wait(frame)
   expect tab.bounding_boxes(css("#map, article")).all(part => is_within(part, window))
   expect_wrong_in_view(tab, window)
+}
+
+test "on a phone, the ticket stays in view through a drag and Undo, and a click on grass closes it" {
+  set_time_limit(480s)
+  window = window_of(390, 800)
+  tab = open_page()
+  tab.resize(390, 800)
+  wait(50ms)
+  drag(tab, [spot(8, 2, east: -1.2, south: -0.5)])
+  wait(50ms)
+  asked = tab.texts(css("article"))
+  expect asked[0].contains("Cobnut → Dimmock")
+
+  point(tab, spot(11, 1))
+  tab.pointer_down()
+  for column in [12, 13] {
+    point(tab, spot(column, 1))
+    wait(50ms)
+    expect is_within(tab.bounding_box(css("article")), window)
+  }
+
+  tab.pointer_up()
+  expect rail_left(tab) == "25 of 72 to spare" and tab.texts(css("article")) == asked
+  expect is_within(tab.bounding_box(css("article")), window)
+  tab.press("ctrl+z")
+  expect rail_left(tab) == "27 of 72 to spare" and tab.texts(css("article")) == asked
+  drag(tab, [spot(10, 3)])
+  wait(50ms)
+  expect rail_left(tab) == "27 of 72 to spare" and tab.count(css("article")) == 0
+}
+
+test "as an answer changes, its last line is in view, and the map and the dial stay still" {
+  set_time_limit(480s)
+  window = window_of(each(1280, 720, 390), 800)
+  tab = open_tab("/")
+  follow(tab, window, 2, "12:00", button: "Why? The")
+  tab.scroll_by(css("html"), 0.0, -2000.0)
+  still = css("#map, .dial input")
+  before = tab.bounding_boxes(still)
+  for (hours, title) in [(3, "On time"), (1, "Left"), (0, "Left"), (2, "Left")] {
+    tab.type("Bygone Tunnel", "{hours}")
+    tab.scroll_by(css("html"), 0.0, -2000.0)
+    wait(frame)
+    expect tab.has_text(css("article h3"), title) and tab.bounding_boxes(still) == before
+    expect_wrong_in_view(tab, window)
+    if hours > 0 { expect lines_in_view(tab, window).last() == true }
+  }
 }
