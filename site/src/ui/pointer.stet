@@ -2,7 +2,7 @@
 import shading { Vec2, vec2 }
 import extra/gestures
 import widgets/toasts
-import ../draw/traffic { Pick }
+import ../rules/timetable { Parcel }
 import ./camera
 import ./clock
 import ./game
@@ -18,7 +18,7 @@ var drawing: Stroke? = none
 pub live is_drawing = @drawing is not none
 
 // The acorn that was pressed on, which may have rolled on by the time it's let go.
-var pressed: Pick? = none
+var pressed: Parcel? = none
 
 pub fn choose(chosen: Tool) { @tool = chosen }
 
@@ -26,11 +26,18 @@ fn point_of(event: PointerEvent) -> Vec2 {
   camera.viewport.point_at(vec2(F32(event.x), F32(event.y)))
 }
 
+fn parcel_under(at: Vec2) -> Parcel? {
+  match try game.traffic.pick(at, F32(clock.now.time)) {
+    :booked(i) => game.timetable.bookings[i].parcel
+    :refused(i) => game.timetable.refused[i]
+  }
+}
+
 pub fn press(event: PointerEvent) {
   @pointers.press(event)
   abandon_stroke()
   if @pointers.count() > 1 { return }
-  @pressed = game.traffic.pick(point_of(event), F32(clock.now.time))
+  @pressed = parcel_under(point_of(event))
 
   // The view is about to draw back, so this is no time to begin a stroke.
   if clock.now.is_riding() { return clock.stop_following() }
@@ -67,12 +74,10 @@ pub fn release(event: PointerEvent) {
   finish(line)
 }
 
-// The board may have changed since the press, and the acorn be gone.
-fn tap(acorn: Pick) {
-  match acorn {
-    :booked(i) => clock.follow(game.timetable.bookings.get(i) else return)
-    :refused(i) => clock.ask_about(game.timetable.refused.get(i) else return)
-  }
+// The board may have changed since the press, and the acorn fare differently or be gone.
+fn tap(parcel: Parcel) {
+  if game.timetable.refused.has(parcel) { return clock.ask_about(parcel) }
+  clock.follow(game.timetable.bookings.first_where(one => one.parcel == parcel) else return)
 }
 
 pub fn finish(line: Stroke) {

@@ -146,3 +146,15 @@ test "a click closes a question unless it lifts a piece, and a pinch or an idle 
   drag(tab, [spot(7, 2)])
   expect ticket(tab) == [] and rail_left(tab) == "4 of 32 to spare"
 }
+
+test "a click asks about the acorn that was pressed, even if the board changes before it's let go" {
+  set_time_limit(480s)
+  tab = open_page()
+  point(tab, spot(8, 2, east: -1.2, south: -0.5))
+  tab.pointer_down()
+
+  // This leaves Ashby's acorns behind too, and some of them have earlier turns.
+  tab.type("Bygone Tunnel", "0")
+  tab.pointer_up()
+  expect ticket(tab)[0] == "Left behind: the 10:00 Cobnut → Dimmock, due by 08:00"
+}
