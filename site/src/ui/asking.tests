@@ -223,4 +223,5 @@ test "the help explains Why?" {
   tab = open_tab("/")
   tab.click("Help")
   expect tab.texts(css(".advice li")).any(line => line.contains("Why?") and line.contains("ghost"))
+  expect tab.has_text(css(".advice"), "The question stays open while you lay or lift track")
 }

@@ -18,6 +18,9 @@ const advice: List<Text> = [
     + "the ledger. Its pale ghost takes the best ride that it could have had, and a red cross marks "
     + "each step that another acorn had booked first. If there's no way at all, the map lights the "
     + "places that it could reach, and rings the one that it needs.",
+  "The question stays open while you lay or lift track, turn a dial, undo or redo, and its answer "
+    + "changes with the board. Let the ghost arrive before you build on the map, since a press "
+    + "during its ride closes the question. So does Escape, or a click on the map.",
   "The chart shows every ride, with time running to the right. Drag along it to scrub the day.",
 ]
 
