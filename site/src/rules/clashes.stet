@@ -51,6 +51,7 @@ pub fn least_clashing_path(
     }
   }
 
+  served = served_stops(atlas)
   var costs: Costs =
     List.filled_by(stop_count, stop => if is_goal(stop) { some(nothing) } else { none })
   loop {
@@ -58,7 +59,7 @@ pub fn least_clashing_path(
       if is_goal(stop) { costs[stop] == nothing }
     }
 
-    if not improve(atlas, free, edit costs) { break }
+    if not improve(atlas, free, served, edit costs) { break }
   }
 
   prove every other: List<Stop> {
@@ -99,6 +100,19 @@ pub fn least_clashing_path(
   path
 }
 
+// The stops that have any step, from night to morning. Most of the map has no track, and this
+// search is run as track is drawn.
+fn served_stops(atlas: Atlas) -> List<Stop> {
+  claim every stop in 0..stop_count { atlas[stop].is_empty() or result.has(stop) }
+
+  var served = List<Stop>()
+  for stop in reverse 0..stop_count {
+    if not atlas[stop].is_empty() { served.push(stop) }
+  }
+
+  served
+}
+
 // What it costs to reach a goal by way of this step.
 fn cost_by(free: Atlas, costs: Costs, from: Stop, to: Stop) -> Cost? {
   rest = try costs[to]
@@ -107,22 +121,30 @@ fn cost_by(free: Atlas, costs: Costs, from: Stop, to: Stop) -> Cost? {
 
 // Tries every step, and returns whether any lowered a cost. It goes from night to morning, so
 // it's only needed again for the sake of a tunnel.
-fn improve(atlas: Atlas, free: Atlas, edit costs: Costs) -> Bool {
+fn improve(atlas: Atlas, free: Atlas, served: [Stop], edit costs: Costs) -> Bool {
+  proved require every stop in 0..stop_count { atlas[stop].is_empty() or served.has(stop) }
   claim result or is_settled(atlas, free, costs)
   claim every stop in 0..stop_count {
     if (old costs)[stop] == nothing { costs[stop] == nothing }
   }
 
   var has_improved = false
-  for from in reverse 0..stop_count {
+  for at, from in served {
     // Until a cost changes, no step that's been tried is any help.
-    invariant has_improved or every done in from + 1..stop_count {
+    invariant has_improved or every done in served[..at] {
       every to in atlas[done] { is_no_help(free, costs, done, to) }
     }
 
     for i, to in atlas[from] {
       invariant has_improved
         or every done in atlas[from][..i] { is_no_help(free, costs, from, done) }
+
+      // Most steps would be no help even if they were free, which is quicker to tell.
+      rest = costs[to] else continue
+      if costs[from] is some(known)
+          and (known.clashes, known.steps) <= (rest.clashes, rest.steps + 1) {
+        continue
+      }
 
       offer = cost_by(free, costs, from, to) else continue
       if costs[from] is some(known) and known <= offer { continue }
