@@ -31,6 +31,8 @@ pub fn Playback.new(start: Tick) -> Playback { Playback { time: F64(start) } }
 
 // An answer that has arrived has nowhere further to go, so playing on rides it again.
 pub fn Playback.play(edit self, heading: Heading) {
+  claim @question == old @question
+
   @heading = heading
   if heading == :forward and @tour is some(tour) and tour.is_at_rest() {
     @tour = Tour(tour.booking, @time, is_answer: true)
@@ -46,11 +48,16 @@ pub fn Playback.follow(edit self, booking: Booking) {
   (@heading, @tour, @question) = (:forward, Tour(booking, @time), none)
 }
 
-pub fn Playback.ask(edit self, parcel: Parcel) { (@tour, @question) = (none, parcel) }
+pub fn Playback.ask(edit self, parcel: Parcel) {
+  claim @question == parcel
+
+  (@tour, @question) = (none, parcel)
+}
 
 // Plays the ride that answers the question.
 pub fn Playback.set_off(edit self, ride: Booking) {
   require @question == ride.parcel
+  claim @question == old @question
 
   (@heading, @tour) = (:forward, Tour(ride, @time, is_answer: true))
 }
@@ -80,6 +87,8 @@ pub fn Playback.stop_following(edit self) { (@tour, @question) = (none, none) }
 
 // The day plays in a loop, whichever way it's going.
 pub fn Playback.advance(edit self, seconds: F64) {
+  claim @question is none or @question == old @question
+
   ticks = seconds * ticks_per_second * @heading.sign * (if @is_fast { fast_pace } else { 1.0 })
   if edit @tour is some(tour) and tour.advance(ticks) is some(time) {
     @time = time
