@@ -4,8 +4,8 @@ import test_tabs { BrowserTab, TestColor, css, open_blank_tab, wait }
 import ./draw/layout { Viewport }
 
 // A test's GPU is slow, so nothing is drawn until `redraw` asks for it.
-pub fn open_page() -> BrowserTab {
-  tab = open_blank_tab()
+pub fn open_page(browser: Str = "tab") -> BrowserTab {
+  tab = open_blank_tab(browser: browser)
   tab.add_gpu()
   tab.resize(1100, 700)
   tab.visit("/")

@@ -1,6 +1,8 @@
 // A question that stays open while the board changes.
 import test_tabs { BrowserTab, css, open_tab, wait }
+import ../looking { drag, open_page, spot }
 import ./asking { open_answer, ride_to_the_end, ticket }
+import ./cursor { press_keys }
 
 with test_tabs
 
@@ -100,4 +102,53 @@ test "following a holder ends the question, and then any change of board ends th
   expect ticket(tab)[..2] == ["One acorn, due by 15:30", "10:30 Sent from Ashby"]
   if each(true, false) { tab.click("Undo") } else { tab.type("Bygone Tunnel", "10") }
   expect ticket(tab) == []
+}
+
+// ## Against the same building with no question open
+
+// Solves Monday by every means of building, and then undoes it all. Returns the board and the save
+// after each move, and how Cobnut's first acorn fared, if that's asked about.
+fn solve_monday(width: Int, is_asking: Bool) -> (List<Text>, Set<Text>) {
+  tab = open_page(browser: if is_asking { "asking" } else { "plain" })
+  tab.resize(width, 800)
+  tab.set_frame_rate(10)
+  tab.click("Pause")
+  if is_asking { tab.click("Why? Cobnut → Dimmock") }
+
+  var boards = List<Text>(), answers = Set<Text>()
+  for move in 0..14 {
+    tab.scroll_by(css("html"), 0.0, -2000.0)
+    wait(200ms)
+    match move {
+      0 => drag(tab, [spot(8, 2), spot(10, 2), spot(13, 2)])
+      1 => drag(tab, [spot(8, 12), spot(9, 12), spot(10, 10), spot(13, 10), spot(12, 9)])
+      2 => press_keys(tab, "enter left enter")
+      3 => press_keys(tab, "shift+enter right enter")
+      4 => tab.type("Bygone Tunnel", "8")
+      5 => tab.click("Lift")
+      6 => drag(tab, [spot(9, 2, east: 0.5)])
+      8 => tab.click("Redo")
+      else => tab.press("ctrl+z")
+    }
+
+    boards += tab.texts(css("#rail-left, output, #on-time"))
+    boards.push("{tab.is_disabled("Undo")} {tab.is_disabled("Redo")}")
+    boards.push(tab.stored(:local, "progress") else panic("the first move is saved"))
+    if not is_asking { continue }
+    lines = ticket(tab)
+    expect lines[0].ends_with("the 08:00 Cobnut → Dimmock, due by 06:00")
+    answers.add(lines[1])
+  }
+
+  (boards, answers)
+}
+
+test "building gives the same boards, saves and steps of Undo with a question open as without" {
+  set_time_limit(480s)
+  width = each(1100, 720, 390)
+  (boards, answers) = solve_monday(width, true)
+  expect boards == solve_monday(width, false).0 and boards.has("64 of 64 on time")
+  for kind in ["no way", "late", "has a ride"] {
+    expect any answer in answers { answer.contains(kind) }
+  }
 }
