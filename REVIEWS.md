@@ -37,3 +37,46 @@ All of it was on the built page in Chromium, with a software GPU that was mostly
 - 300 Sundays in a row. Each began unsolved and was solved by its answer, and the slowest took 0.3 s to open. On Tuesday, a turn of the dial with a question open took 15 to 35 ms.
 
 A real GPU, other browsers and a killed browser weren't tried.
+
+## 2027-01-09, a second look, at 9ba50c1
+Three more bugs were found. None is in the bookings. The code hasn't changed since the review above, so its bug is still open.
+
+### Bug: a tap on empty grass can lay a piece, and leave the question open
+**Input.** On a touch screen of 390 by 800, open a fresh Monday, and press "Why?" on Cobnut → Dimmock. Tap the grass just short of halfway from 7,9 to 8,9, and let the finger slip 2 pixels east before it lifts. Here that was from pixel 162,288 to 164,288. With a mouse at 1280 by 800, it was from 401,471 to 403,471.
+
+**The right answer.** The question closes, and there are still 27 of 72 to spare. The ticket's case 5 says that "a click on empty grass closes it, and lays nothing", and README.md says that a click on the map closes it. That's what a still tap does at either pixel, and what the same slip does 3 pixels further west.
+
+**What it did.** It laid and saved a piece from 7,9 to 8,9, leaving 26 of 72, and the question stayed open. The piece is laid with no question open too. Of 200 taps at random spots in that field, each with a slip of 2 pixels, 24 laid a piece on the phone and 7 with the mouse. A slip of 1 pixel can be enough.
+
+### Bug: with Lift, a click during a ride asks about an acorn
+**Input.** At 1280 by 800, open a fresh Monday and choose Lift. In the ledger, follow the 03:00 Ashby → Birchley, and pause after two seconds. Click the pile on Cobnut's shelf.
+
+**The right answer.** The ride ends, and no question opens. README.md says that "with Lift, a click on the map asks nothing, just as it follows nothing". With no ride under way, the same click asks nothing.
+
+**What it did.** It opened "Left behind: the 10:00 Cobnut → Dimmock". A right click or a Shift-click does the same with Lay chosen. It happens during a ghost's ride too, where the press should just close the question. On Wednesday's answer at 11 h, with the 21:45's ghost paused, a Lift click on Birchley's shelf opened one about the 22:15.
+
+### Bug: what a drag builds depends on its pace
+**Input.** On a touch screen of 390 by 800, open a fresh Monday. Drag from Cobnut (8,2) to Elmstead (13,2), think better of it, and slide back to Cobnut before letting go. The way back is 91 pixels.
+
+**The right answer.** Nothing is laid, as happened every time that the way back took 0.2 s or more. README.md says that "a drag builds the same whatever its pace".
+
+**What it did.** When the way back took 0.1 s, two to four pieces stayed and were saved, in 4 of 8 tries. At 0.15 s, it was 1 of 3. A drag that never turns back can differ too. At 1280 by 800, a straight one from Dimmock (8,12) to 13,10 goes through 10,10 if the mouse reports three moves along it, and through 10,11 if it reports eight.
+
+### For the owner to decide
+- **On a phone, scrolling can turn a dial.** On a fresh Monday at 390 by 800, swipe straight up from near the left end of Bygone's dial. The page scrolls, but the dial also goes from 4 h to 1 h, and 50 on time become none. Undo puts it back.
+- **Trying out the answer can push out the player's own railway.** Solve Monday your own way. Ten times, press Show an answer and turn the dial to a new hour, and then press it once more. Open Tuesday and then Monday. The ten boards that Undo has are all the answer with its dial turned, and yours is gone.
+- **A killed browser loses work without a word,** as README.md allows. A dial that was turned 15 s before the kill was back where it had been.
+- **One drag of a dial is a step of Undo for each hour that it passes,** where a drag on the map is one step.
+- **Escape doesn't give up a drag,** though it gives up a line from the keyboard. The pieces are laid on release.
+
+### What was tried
+All of it was on the built page in Chromium, with a software GPU that drew only for pictures. The rest found nothing.
+- Sundays against a separate model written from README.md's rules: 120 boards in 40 countries, with 5,256 rows of the ledger, and every line of 300 booked acorns' tickets.
+- Sorting the ledger by each column and filtering it, with Follow and "Why?" afterward. Undo's keys and Escape while a dialog is open. Clicks along the chart, and its keys at both midnights.
+- The middle and right buttons, two buttons at once, the wheel during a drag, and a release over the panel.
+- Blocked storage, which does warn. Storage cleared by another tab, a frozen tab, and Back after another tab's change.
+- No WebGPU, a GPU process that crashes during a ghost's ride, and the picture of a board with no track and no rides.
+- The widths of the header and the page, with all seven days ticked, in nineteen windows from 320 by 200 up.
+- Two minutes of play at 4× with 200 turns of a dial, in which the script's heap didn't grow. Of 480 turns of a dial on six days with a question open, the slowest took 0.16 s.
+
+A real GPU, a real finger and other browsers weren't tried.
