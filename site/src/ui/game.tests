@@ -1,5 +1,5 @@
-import test_tabs { BrowserTab, css, open_tab }
-import ../looking { open_page, point, spot }
+import test_tabs { BrowserTab, css, open_tab, wait }
+import ../looking { drag, open_page, point, spot }
 
 with test_tabs
 
@@ -146,6 +146,62 @@ test "each Sunday's country keeps its own work, and can be gone back to" {
   expect summary(tab) == first
   tab.click("Another country")
   expect summary(tab) == second and tab.is_disabled("Undo")
+}
+
+// ## Undo to an earlier visit
+
+const one_piece: List<Text> = ["26 of 72 to spare", "−4 h", "50 of 64 on time"]
+const solved_monday: List<Text> = ["16 of 72 to spare", "−8 h", "64 of 64 on time", "Mon"]
+
+// This builds the very board that Show an answer gives.
+fn solve_by_hand(tab: BrowserTab) {
+  tab.type("Bygone Tunnel", "8")
+  drag(tab, [spot(8, 12), spot(9, 12), spot(10, 10), spot(13, 10)])
+  drag(tab, [spot(8, 2), spot(13, 2)])
+  expect summary(tab) == solved_monday
+}
+
+fn leave_and_return(tab: BrowserTab, by_reload: Bool) {
+  if by_reload {
+    tab.reload()
+    tab.set_gpu_drawing(false)
+  } else {
+    for day in ["Tue", "Mon"] { tab.click(css("[role=tab]", text: day)) }
+  }
+
+  wait(50ms)
+}
+
+fn undo_past_solved_monday() -> BrowserTab {
+  tab = open_page()
+  drag(tab, [spot(7, 9), spot(8, 9)])
+  tab.click("Start over")
+  solve_by_hand(tab)
+  leave_and_return(tab, true)
+  tab.click("Undo")
+  expect summary(tab) == one_piece
+  tab
+}
+
+test "a solved railway that Undo leaves for an earlier visit's board can be had back" {
+  set_time_limit(480s)
+  tab = undo_past_solved_monday()
+  leave_and_return(tab, each(true, false))
+  expect summary(tab) == one_piece
+  tab.click("Undo")
+  expect summary(tab) == solved_monday
+}
+
+test "it can still be had back after building on the earlier board" {
+  set_time_limit(480s)
+  tab = undo_past_solved_monday()
+  drag(tab, [spot(8, 9), spot(9, 9)])
+  leave_and_return(tab, false)
+  expect summary(tab)[0] == "25 of 72 to spare"
+  tab.click("Undo")
+  expect summary(tab) == solved_monday
+  tab.click("Undo")
+  expect summary(tab) == one_piece and tab.is_disabled("Undo")
 }
 
 // ## Two tabs
