@@ -1,4 +1,5 @@
-import test_tabs { BrowserTab, css, open_tab, wait }
+import json
+import test_tabs { BrowserTab, css, open_blank_tab, open_tab, wait }
 import ../looking { drag, open_page, point, spot }
 
 with test_tabs
@@ -21,63 +22,77 @@ type Move =
   | reload
   | switch_day
 
-// Every board that undo and redo can reach, and which of them is on show. `replaced` has those of
-// the player's own that a button has done away with.
-data Boards { all: List<Sketch>, shown: Int = 0, replaced: List<Sketch> = [] }
+// Every board that undo and redo can reach, with whether it's the player's own, and which of them
+// is on show. `opened` is the one that the day was opened with, while that's among them. `kept` has
+// the player's own that a button, or an undo to an earlier visit, has done away with.
+data Boards {
+  all: List<(Sketch, Bool)>,
+  shown: Int = 0,
+  opened: Int? = none,
+  kept: List<Sketch> = [],
+}
 
-fn Boards.now(self) -> Sketch { @all[@shown] }
+fn Boards.now(self) -> Sketch { @all[@shown].0 }
 
-fn Boards.change(edit self, board: Sketch) {
+fn Boards.change(edit self, board: Sketch, is_own: Bool) {
   if board == @now() { return }
-  @all = @all[..@shown + 1] + [board]
+  @all = @all[..@shown + 1] + [(board, is_own)]
+  if @opened is some(opened) and opened > @shown { @opened = none }
   @shown += 1
 }
 
-// `given` are the puzzle's own boards, which the buttons can always bring back.
-fn Boards.replace(edit self, board: Sketch, given: [Sketch]) {
-  before = copy @now()
-  if not given.has(before) {
-    @replaced = @replaced.filter(other => other != before) + [before]
-  }
+fn Boards.keep(edit self) {
+  (board, is_own) = copy @all[@shown]
+  if is_own { @kept = @kept.filter(other => other != board) + [board] }
+}
 
-  @change(board)
+fn Boards.replace(edit self, board: Sketch) {
+  if board == @now() { return }
+  @keep()
+  @change(board, false)
+}
+
+fn Boards.undo(edit self) {
+  if @shown == 0 { return }
+  if @opened == @shown { @keep() }
+  @shown -= 1
 }
 
 fn Boards.reopen(edit self) {
-  present = copy @now()
-  @all = @replaced.filter(other => other != present) + [present]
+  present = copy @all[@shown]
+  @all = @kept.filter(other => other != present.0).map(other => (other, true)) + [present]
   @shown = @all.size - 1
+  @opened = @shown
 }
 
 test "dials, undo, redo, reloads and changes of day agree with a plain model" (moves: [Move; 8]) {
   set_time_limit(480s)
   (days, dials) = ([Weekday.thursday, :friday], ["Bygone Tunnel", "Erstwhile Tunnel"])
   puzzles = days.map(day => week.puzzle_for(day))
-  var boards = puzzles.map(one => Boards { all: [one.start.sketch()] }), open = 0
+  var boards = puzzles.map(one => Boards { all: [(one.start.sketch(), false)] }), open = 0
   tab = open_tab("/")
   tab.click("Thu")
   for move in moves {
     (current, before) = (puzzles[open], copy boards[open].now())
     answer = Sketch { ..current.answer, tracks: current.answer.tracks.sorted() }
-    given = [current.start.sketch(), answer]
     match move {
       :wind(is_second, hours) => {
         var board = copy before
         board.hours[Int(is_second)] = 0
         board.hours[Int(is_second)] = min(hours, current.start.budget.hours - board.hours.sum())
-        boards[open].change(board)
+        boards[open].change(board, board != current.start.sketch())
         tab.type(dials[Int(is_second)], "{hours}")
       }
       :answer => {
-        boards[open].replace(answer, given)
+        boards[open].replace(answer)
         tab.click("Show an answer")
       }
       :start_over => {
-        boards[open].replace(current.start.sketch(), given)
+        boards[open].replace(current.start.sketch())
         tab.click("Start over")
       }
       :undo => {
-        boards[open].shown = max(boards[open].shown - 1, 0)
+        boards[open].undo()
         tab.press_in(dials[0], "ctrl+z")
       }
       :redo => {
@@ -202,6 +217,68 @@ test "it can still be had back after building on the earlier board" {
   expect summary(tab) == solved_monday
   tab.click("Undo")
   expect summary(tab) == one_piece and tab.is_disabled("Undo")
+}
+
+// Opens Monday with its answer's track at 7 h, and with this many bare boards from earlier visits.
+fn open_after_visits(count: Int) -> BrowserTab {
+  work = Work {
+    sketch: Sketch { ..week.puzzle_for(:monday).answer, hours: [7] },
+    is_solved: false,
+    earlier_boards: List.filled_by(count, hours => Sketch { hours: [Hours(hours)] }),
+  }
+
+  tab = open_blank_tab()
+  tab.store(:local, "progress", `{"today":"monday","work":{"monday":` + json.encode(work) + "}}")
+  tab.visit("/")
+  tab
+}
+
+// The board that a new visit opens with, and each that Undo then goes back through.
+fn boards_kept(tab: BrowserTab) -> List<List<Text>> {
+  tab.reload()
+  var boards: List<List<Text>> = [summary(tab)]
+  while not tab.is_disabled("Undo") {
+    tab.click("Undo")
+    boards.push(summary(tab))
+  }
+
+  boards
+}
+
+test "however a railway of the player's own is left, and whatever comes next, it isn't lost" {
+  set_time_limit(480s)
+  tab = open_after_visits(each(1, 10))
+
+  // At 8 h, it's the same as the answer.
+  tab.type("Bygone Tunnel", each("8", "9"))
+  own = summary(tab)
+  tab.reload()
+  match each("restart", "answer", "undo", "undo all") {
+    "restart" => tab.click("Start over")
+    "answer" => tab.click("Show an answer")
+    "undo" => tab.click("Undo")
+    else => while not tab.is_disabled("Undo") { tab.click("Undo") }
+  }
+
+  match each("nothing", "restart", "experiment") {
+    "restart" => tab.click("Start over")
+    "experiment" => for hours in 0..=10 {
+      if tab.value("Bygone Tunnel") == "{hours}" { continue }
+      tab.type("Bygone Tunnel", "{hours}")
+      tab.click("Undo")
+    }
+    else => {}
+  }
+
+  expect boards_kept(tab).has(own)
+}
+
+test "an answer that was only shown takes none of the ten places, however it's left" {
+  tab = open_after_visits(1)
+  tab.click("Show an answer")
+  tab.reload()
+  tab.click(each("Start over", "Undo"))
+  expect boards_kept(tab).all(board => board != solved_monday)
 }
 
 // ## Two tabs
