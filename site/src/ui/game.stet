@@ -8,11 +8,20 @@ import ../rules/verdict
 import ./clock
 import ./progress { Work }
 
+// A board was made on this visit to the day, or is the one that the visit opened with, or is one of
+// the earlier ones that were saved with that.
+type Origin = made | opening | earlier
+
+// A board that Undo and Redo can reach. Its sketch is none on a first visit to the day.
+pub type Step { sketch: Sketch?, origin: Origin, is_shown_answer: Bool = false }
+
+fn Step.opening(work: Work?) -> Step {
+  Step { sketch: work?.sketch, origin: :opening, is_shown_answer: work?.is_shown_answer == true }
+}
+
 pub var today = progress.last_day()
 pub var seed = progress.seed_for(progress.last_day())
-
-// This is none on a first visit to the day.
-var built = progress.sketch_for(progress.last_day())
+var built = Step.opening(progress.work_for(progress.last_day()))
 pub var history = saved_history(progress.last_day())
 
 // While a stroke is being drawn, the day is booked on this.
@@ -20,7 +29,7 @@ var draft: Plan? = none
 
 pub live puzzle = week.puzzle_for(@today, @seed)
 live answered = @puzzle.start.rebuilt(@puzzle.answer)
-pub live settled = @puzzle.start.rebuilt(@built else @puzzle.start.sketch())
+pub live settled = @puzzle.start.rebuilt(@built.sketch else @puzzle.start.sketch())
 pub live plan = @draft else @settled
 pub live timetable = @puzzle.book(@plan)
 pub live traffic = Traffic(@plan, @timetable)
@@ -31,21 +40,22 @@ pub live is_solved = @timetable.refused.is_empty()
 pub fn open_day(day: Weekday) {
   clock.close_question()
   progress.open_day(day)
-  (@today, @seed, @built, @draft) = (day, progress.seed_for(day), progress.sketch_for(day), none)
+  (@today, @seed, @draft) = (day, progress.seed_for(day), none)
+  @built = Step.opening(progress.work_for(day))
   @history = saved_history(day)
 }
 
 pub fn open_sunday(number: u32) {
   clock.close_question()
-  (@seed, @built) = (number, progress.sunday_sketch(number))
+  (@seed, @built) = (number, Step.opening(progress.sunday_work(number)))
   save()
   @history = saved_history(:sunday)
 }
 
-fn saved_history(day: Weekday) -> History<Sketch?> {
-  var steps = History<Sketch?>.new()
+fn saved_history(day: Weekday) -> History<Step> {
+  var steps = History<Step>.new()
   for board in progress.earlier_boards(day) {
-    if board != progress.sketch_for(day) { steps.record(board) }
+    if board != progress.sketch_for(day) { steps.record(Step { sketch: board, origin: :earlier }) }
   }
 
   steps
@@ -57,10 +67,11 @@ pub fn preview(changed: Plan) {
 
 pub fn drop_preview() { @draft = none }
 
-pub fn build(changed: Plan, replaced: Sketch? = none) {
+pub fn build(changed: Plan, replaced: Sketch? = none, is_shown_answer: Bool = false) {
   drop_preview()
   if changed == @settled { return }
-  @history.change(edit @built, it => it = changed.sketch())
+  step = Step { sketch: changed.sketch(), origin: :made, is_shown_answer }
+  @history.change(edit @built, it => it = step)
   save(replaced: replaced)
 }
 
@@ -72,17 +83,31 @@ pub fn set_hours(tunnel: Size, hours: Hours) {
 
 pub fn start_over() { replace_board(@puzzle.start) }
 
-pub fn show_answer() { replace_board(@answered) }
+pub fn show_answer() { replace_board(@answered, is_shown_answer: true) }
 
 // One click does this, so a board of the player's own is saved for Undo.
-fn replace_board(given: Plan) {
+fn replace_board(given: Plan, is_shown_answer: Bool = false) {
   clock.close_question()
-  is_own = @settled != @puzzle.start and @settled != @answered
-  build(given, replaced: if is_own { @settled.sketch() } else { none })
+  build(given, replaced: own_board(), is_shown_answer: is_shown_answer)
 }
 
+// The board on show, unless the game gave it. A player may well build just what the answer does.
+fn own_board() -> Sketch? {
+  is_given = @settled == @puzzle.start or (@built.is_shown_answer and @settled == @answered)
+  if is_given { none } else { @settled.sketch() }
+}
+
+// Redo doesn't outlast the visit, so an Undo to an earlier visit saves the board that it leaves.
+// One that's saved already keeps its place, or looking back would make the newest the first to go.
 pub fn go_back() {
-  if @history.undo(edit @built) { save() }
+  needs_saving = match @built.origin {
+    :made => false
+    :opening => true
+    :earlier => not progress.earlier_boards(@today).has(@settled.sketch())
+  }
+
+  left = if needs_saving { own_board() } else { none }
+  if @history.undo(edit @built) { save(replaced: left) }
 }
 
 pub fn go_forward() {
@@ -91,11 +116,14 @@ pub fn go_forward() {
 
 fn save(replaced: Sketch? = none) {
   drop_preview()
-  progress.save(
-    @today,
-    Work { sketch: @plan.sketch(), is_solved: @is_solved, seed: @seed },
-    replaced,
-  )
+  work = Work {
+    sketch: @plan.sketch(),
+    is_solved: @is_solved,
+    seed: @seed,
+    is_shown_answer: @built.is_shown_answer,
+  }
+
+  progress.save(@today, work, replaced)
 }
 
 // Another tab may work on the same day. Without this, the next change here would erase its work.
@@ -105,6 +133,6 @@ task follow_other_tabs {
   (sketch, number) = (progress.sketch_for(@today) else return, progress.seed_for(@today))
   if number == @seed and @puzzle.start.rebuilt(sketch) == @settled { return }
   clock.close_question()
-  (@seed, @built, @draft) = (number, sketch, none)
+  (@seed, @built, @draft) = (number, Step.opening(progress.work_for(@today)), none)
   @history.clear()
 }

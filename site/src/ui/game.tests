@@ -233,16 +233,11 @@ fn open_after_visits(count: Int) -> BrowserTab {
   tab
 }
 
-// The board that a new visit opens with, and each that Undo then goes back through.
-fn boards_kept(tab: BrowserTab) -> List<List<Text>> {
+// Whether a new visit opens with this board, or Undo then goes back to it.
+fn can_be_had_back(tab: BrowserTab, board: [Text]) -> Bool {
   tab.reload()
-  var boards: List<List<Text>> = [summary(tab)]
-  while not tab.is_disabled("Undo") {
-    tab.click("Undo")
-    boards.push(summary(tab))
-  }
-
-  boards
+  while summary(tab) != board and not tab.is_disabled("Undo") { tab.click("Undo") }
+  summary(tab) == board
 }
 
 test "however a railway of the player's own is left, and whatever comes next, it isn't lost" {
@@ -270,15 +265,26 @@ test "however a railway of the player's own is left, and whatever comes next, it
     else => {}
   }
 
-  expect boards_kept(tab).has(own)
+  expect can_be_had_back(tab, own)
+}
+
+test "a board that's been pushed out of the ten is kept again if Undo passes it" {
+  set_time_limit(480s)
+  tab = open_after_visits(10)
+  tab.click("Start over")
+  tab.type("Bygone Tunnel", "2")
+  tab.click("Start over")
+  while not tab.is_disabled("Undo") { tab.click("Undo") }
+  expect can_be_had_back(tab, ["72 of 72 to spare", "−1 h", "0 of 64 on time"])
 }
 
 test "an answer that was only shown takes none of the ten places, however it's left" {
+  set_time_limit(480s)
   tab = open_after_visits(1)
   tab.click("Show an answer")
   tab.reload()
   tab.click(each("Start over", "Undo"))
-  expect boards_kept(tab).all(board => board != solved_monday)
+  expect not can_be_had_back(tab, solved_monday)
 }
 
 // ## Two tabs

@@ -9,7 +9,15 @@ const max_earlier_boards = 10
 
 // The saved `is_solved` isn't believed, but earlier versions of the page need it. `earlier_boards`
 // were replaced all at once, and are what Undo has when the day is opened again, oldest first.
-pub data Work { sketch: Sketch, is_solved: Bool, seed: u32 = 0, earlier_boards: List<Sketch> = [] }
+// `is_shown_answer` says that the board came from Show an answer, and not from the player.
+pub data Work {
+  sketch: Sketch,
+  is_solved: Bool,
+  seed: u32 = 0,
+  earlier_boards: List<Sketch> = [],
+  is_shown_answer: Bool = false,
+}
+
 pub Work is Json
 
 fn Work.remember(edit self, board: Sketch) {
@@ -88,6 +96,7 @@ fn rescue_work(work: json.Node) -> Work? {
     is_solved: work.at("is_solved").as_bool() else false,
     seed: if work.get("seed") is some(seed) { try readable<u32>(seed) } else { 0 },
     earlier_boards: items_of(work.at("earlier_boards")).filter_map(board => rescue_sketch(board)),
+    is_shown_answer: work.at("is_shown_answer").as_bool() else false,
   }
 }
 
@@ -108,9 +117,11 @@ fn readable<T: Json + Owned>(part: json.Node) -> T? {
 
 pub fn last_day() -> Weekday { @saved.value.today }
 
+pub fn work_for(day: Weekday) -> Work? { @saved.value.work.get(day.name) }
+
 pub fn sketch_for(day: Weekday) -> Sketch? { @saved.value.work.get(day.name)?.sketch }
 
-pub fn sunday_sketch(seed: u32) -> Sketch? { @saved.value.sunday(seed)?.sketch }
+pub fn sunday_work(seed: u32) -> Work? { @saved.value.sunday(seed) }
 
 pub fn seed_for(day: Weekday) -> u32 { @saved.value.work.get(day.name)?.seed else 0 }
 

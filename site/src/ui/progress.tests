@@ -147,6 +147,7 @@ fn full_week() -> Progress {
         is_solved: Int(day) % 2 == 0,
         seed: if day == :sunday { 5 } else { 0 },
         earlier_boards: [Sketch { hours: [4] }, Sketch { hours: [5] }],
+        is_shown_answer: Int(day) % 3 == 0,
       },
     ),
   )
@@ -169,6 +170,7 @@ test "whatever is wrong with one day's work, the other days' is untouched" (
   parts = [
     "", "/sketch", "/sketch/tracks", "/sketch/tracks/1", "/sketch/tracks/1/high", "/sketch/hours",
     "/sketch/hours/0", "/is_solved", "/seed", "/earlier_boards", "/earlier_boards/0",
+    "/is_shown_answer",
   ]
   for part in parts {
     var found = read_damaged("work/{day.name}{part}", damage.tree()), whole = full_week()
