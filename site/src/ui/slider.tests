@@ -42,6 +42,32 @@ test "a swipe up from a dial scrolls the page, and turns nothing" {
   expect state(tab) == before
 }
 
+test "no swipe that scrolls changes anything, from anywhere on any slider, however it sets off" {
+  set_time_limit(480s)
+  tab = open_phone()
+  tab.click("Fri")
+  tab.click("Why? Ashby → Cobnut")
+  slider = each("Time of day", bygone, "Erstwhile Tunnel", "Yore Tunnel")
+  expect tab.count(css("input")) == 4
+  paths: List<List<(F64, F64)>> = [
+    [(0.0, -100.0)],
+    [(0.0, 100.0)],
+    [(60.0, -100.0)],
+    [(-95.0, -100.0)],
+    [(12.0, 0.0), (0.0, -100.0)],
+    [(0.0, -40.0), (150.0, -100.0)],
+  ]
+
+  before = state(tab)
+  for share in [0.02, 0.3, 0.6, 0.98] {
+    for path in paths {
+      tab.scroll_by(css("h1"), 0.0, -2000.0)
+      tab.scroll_by(css("h1"), 0.0, if slider == "Time of day" { 150.0 } else { 300.0 })
+      expect swipe(tab, slider, share, path).abs() > 10.0 and state(tab) == before
+    }
+  }
+}
+
 test "a finger still turns a dial by a drag or a tap, and each hour is a step of Undo" {
   set_time_limit(480s)
   tab = open_phone()
