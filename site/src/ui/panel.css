@@ -8,7 +8,7 @@ h3 span { font-weight: 400; color: var(--muted-foreground); }
 
 .dial { display: flex; align-items: center; gap: 0.5em; }
 .dial span { width: 4.4em; }
-.dial input { flex: 1; min-width: 0; }
+.slider { flex: 1; min-width: 0; }
 .dial output { width: 3em; text-align: right; white-space: nowrap; font-variant-numeric: tabular-nums; }
 
 ul { display: grid; gap: 0.35rem; margin: 0; padding: 0; list-style: none; }

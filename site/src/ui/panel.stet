@@ -7,6 +7,7 @@ import ../rules/puzzle { Order }
 import ../rules/verdict { Trouble, Verdict }
 import ./clock
 import ./game
+import ./slider { Slider }
 import ./tools { Tools }
 
 pub view Panel() {
@@ -71,13 +72,12 @@ view Stamp() {
 view TunnelDial(index: Size, name: Str, hours: Int) {
   <label class="dial" style.color={colors.tunnels[index]}>
     <span>{name}</span>
-    <input
-      type="range"
+    <Slider
+      class="slider"
       aria-label="{name} Tunnel"
-      min="0"
       max={game.plan.budget.hours}
-      value={hours}
-      on.input={game.set_hours(index, value)}
+      position={hours}
+      on.slide={game.set_hours(index, value)}
     />
     <output>
       if hours == 0 { "shut" } else { "−{hours} h" }

@@ -53,19 +53,41 @@ test "no swipe that scrolls changes anything, from anywhere on any slider, howev
     [(0.0, -100.0)],
     [(0.0, 100.0)],
     [(60.0, -100.0)],
-    [(-95.0, -100.0)],
+    [(100.0, -100.0)],
     [(12.0, 0.0), (0.0, -100.0)],
     [(0.0, -40.0), (150.0, -100.0)],
   ]
 
+  // This far down the screen, the page has room to scroll either way.
+  height = if slider == "Time of day" { 250.0 } else { 650.0 }
   before = state(tab)
   for share in [0.02, 0.3, 0.6, 0.98] {
     for path in paths {
-      tab.scroll_by(css("h1"), 0.0, -2000.0)
-      tab.scroll_by(css("h1"), 0.0, if slider == "Time of day" { 150.0 } else { 300.0 })
-      expect swipe(tab, slider, share, path).abs() > 10.0 and state(tab) == before
+      inward = path.map(((across, down)) => (if share < 0.5 { across } else { -across }, down))
+      tab.scroll_by(slider, 0.0, tab.bounding_box(slider).y - height)
+      expect swipe(tab, slider, share, inward).abs() > 10.0 and state(tab) == before
     }
   }
+}
+
+test "a mouse drags a dial at once, and so do the keys and a finger after a swipe" {
+  set_time_limit(480s)
+  tab = open_phone()
+  _ = swipe(tab, bygone, 0.1, [(0.0, -200.0)])
+  tab.type(bygone, "6")
+  tab.press_in(bygone, "right")
+  expect tab.texts(css("output")) == ["−7 h"]
+
+  box = tab.bounding_box(bygone)
+  tab.point_at(bygone, box.width * 0.12, box.height / 2.0)
+  tab.pointer_down()
+  expect tab.texts(css("output")) == ["−1 h"]
+  tab.point_at(bygone, box.width + 20.0, -40.0)
+  expect tab.texts(css("output")) == ["−10 h"]
+  tab.pointer_up()
+
+  _ = swipe(tab, "Time of day", 0.1, [(tab.bounding_box("Time of day").width * 0.408, 5.0)])
+  expect tab.texts(css("#clock")) == ["12:00"]
 }
 
 test "a finger still turns a dial by a drag or a tap, and each hour is a step of Undo" {

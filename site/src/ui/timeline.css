@@ -11,9 +11,9 @@ canvas { display: block; width: 100%; height: clamp(64px, 15vh, 170px); border-r
 .east { bottom: 1.5em; }
 
 /* The slider lies unseen over the chart, whose needle stands for its thumb. */
-input { position: absolute; inset: 0; width: 100%; height: 100%; margin: 0; opacity: 0; appearance: none; cursor: ew-resize; }
-input::-webkit-slider-thumb { appearance: none; width: 2px; border: 0; }
-input::-moz-range-thumb { width: 2px; border: 0; }
+.slider { position: absolute; inset: 0; width: 100%; height: 100%; margin: 0; opacity: 0; appearance: none; cursor: ew-resize; }
+.slider::-webkit-slider-thumb { appearance: none; width: 2px; border: 0; }
+.slider::-moz-range-thumb { width: 2px; border: 0; }
 .day:has(:focus-visible) canvas { outline: 2px solid var(--primary); }
 
 @media (max-width: 560px) {

@@ -10,6 +10,7 @@ import ./camera
 import ./clock
 import ./device
 import ./game
+import ./slider { Slider }
 
 const notches_per_tick = 15
 
@@ -55,14 +56,13 @@ pub view Timeline() {
       ></canvas>
       <span class="west">"west"</span>
       <span class="east">"east"</span>
-      <input
-        type="range"
+      <Slider
+        class="slider"
         aria-label="Time of day"
         aria-valuetext={clock_text(@tick)}
-        min="0"
         max={last_tick * notches_per_tick}
-        value={@notch}
-        on.input={clock.scrub_to(F64(value) / F64(notches_per_tick))}
+        position={@notch}
+        on.slide={clock.scrub_to(F64(value) / F64(notches_per_tick))}
       />
       <div class="hours" aria-hidden="true">
         for hour in 0..24 by 3 { <span>{clock_text(hour * ticks_per_hour)}</span> }
