@@ -93,6 +93,50 @@ test "a drag builds the same, however long it takes and whatever another pointer
   expect built_by(tab, pixels, true) == built_by(tab, pixels, false)
 }
 
+// ## A press that slips
+
+// A finger is on a phone, and a mouse is in a large window.
+fn open_for(is_finger: Bool) -> BrowserTab {
+  tab = open_page()
+  tab.resize(if is_finger { 390 } else { 1280 }, 800)
+  tab.set_frame_rate(10)
+  tab.click("Pause")
+  wait(200ms)
+  tab
+}
+
+// Presses on a pixel of the map, moves by `slip`, and lets go.
+fn press_and_slip(tab: BrowserTab, is_finger: Bool, pixel: Vec2, slip: Vec2) {
+  (map, end) = (css("#map"), pixel + slip)
+  if is_finger {
+    tab.finger_down(map, pixel.x, pixel.y)
+    tab.finger_move(map, end.x, end.y)
+    tab.finger_up()
+  } else {
+    tab.point_at(map, pixel.x, pixel.y)
+    tab.pointer_down()
+    tab.point_at(map, end.x, end.y)
+    tab.pointer_up()
+  }
+
+  wait(200ms)
+}
+
+test "a tap that slips from one place's side to the next's closes a question, and lays nothing" {
+  set_time_limit(480s)
+  is_finger = each(true, false)
+  tab = open_for(is_finger)
+  tab.click("Why? Cobnut → Dimmock")
+  wait(200ms)
+  expect ticket(tab) != []
+  press_and_slip(tab, is_finger, pixel_at(tab, spot(7, 9, east: 0.5)) - vec2(1, 0), vec2(2, 0))
+  expect ticket(tab) == [] and rail_left(tab) == untouched and tab.is_disabled("Undo")
+
+  (west, east) = (pixel_at(tab, spot(7, 9)), pixel_at(tab, spot(8, 9)))
+  press_and_slip(tab, is_finger, west, east - west)
+  expect rail_left(tab) == "26 of 72 to spare"
+}
+
 // ## With a question open
 
 // Asks about Wednesday's 21:45, and waits until its ghost has arrived and the map has drawn back.
