@@ -137,6 +137,41 @@ test "a tap that slips from one place's side to the next's closes a question, an
   expect rail_left(tab) == "26 of 72 to spare"
 }
 
+// What's saved after a press, or none if the board didn't change. It's undone afterward.
+fn saved_by(tab: BrowserTab, is_finger: Bool, pixel: Vec2, slip: Vec2) -> Text? {
+  press_and_slip(tab, is_finger, pixel, slip)
+  if tab.is_disabled("Undo") { return none }
+  saved = tab.stored(:local, "progress")
+  tab.press("ctrl+z")
+  saved
+}
+
+test "a press is a tap up to 4 pixels, or a finger's up to 10, and does just what a still one does" {
+  set_time_limit(480s)
+  (is_finger, button) = (each(true, false), each("Lay", "Lift"))
+  tab = open_for(is_finger)
+  tab.type("Time of day", "0")
+  tab.click(button)
+  tab.scroll_by(css("html"), 0.0, -2000.0)
+  reach: F32 = if is_finger { 10 } else { 4 }
+
+  // Each slip crosses from one place to the next in a field, or from piece to piece on a line.
+  for (middle, way) in [
+    (spot(7, 9, east: 0.5), vec2(1, 0)),
+    (spot(9, 9, east: 0.25, south: -0.433), vec2(-0.5, 0.866)),
+    (spot(9, 9, east: 0.25, south: 0.433), vec2(-0.5, -0.866)),
+    (spot(8, 5), vec2(-1, 0)),
+  ] {
+    pixel = pixel_at(tab, middle) - way * (reach / 2)
+    still = saved_by(tab, is_finger, pixel, vec2(0, 0))
+    expect (still is none) == (button == "Lay" or middle != spot(8, 5))
+    expect saved_by(tab, is_finger, pixel, way * (reach - 0.1)) == still
+    if button == "Lay" and middle != spot(8, 5) {
+      expect saved_by(tab, is_finger, pixel, way * (reach + 0.1)) is not none
+    }
+  }
+}
+
 // ## With a question open
 
 // Asks about Wednesday's 21:45, and waits until its ghost has arrived and the map has drawn back.
