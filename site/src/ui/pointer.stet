@@ -67,7 +67,7 @@ pub fn release(event: PointerEvent) {
   }
 
   var line = @drawing.take() else return
-  line.move_to(point_of(event), is_end: true)
+  if is_tap { line.end_as_tap() } else { line.move_to(point_of(event), is_end: true) }
 
   // With Lift, a click can take up a piece, and that's building.
   if is_tap and line.after == line.before { clock.close_question() }

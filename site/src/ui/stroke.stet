@@ -15,6 +15,7 @@ const longest_detour = 2
 // far.
 pub type Stroke {
   tool: Tool,
+  start: Vec2,
   pointer: Vec2,
   places: List<Place> = [],
   pub readonly before: Plan,
@@ -32,7 +33,7 @@ pub type Stroke {
 pub fn Stroke.new(tool: Tool, plan: Plan, pointer: Vec2) -> Stroke {
   claim result.tool == tool and identical(result.before, plan) and identical(result.after, plan)
 
-  var stroke = Stroke { tool, pointer, before: plan, after: plan }
+  var stroke = Stroke { tool, start: pointer, pointer, before: plan, after: plan }
   if place_near(plan.country, pointer, 0.9) is some(place) { stroke.places.push(place) }
   stroke
 }
@@ -41,7 +42,15 @@ pub fn Stroke.new(tool: Tool, plan: Plan, pointer: Vec2) -> Stroke {
 pub fn Stroke.between(tool: Tool, plan: Plan, from: Place, to: Place) -> Stroke {
   claim result.tool == tool and identical(result.before, plan)
 
-  var stroke = Stroke { tool, pointer: center_of(to), places: [from], before: plan, after: plan }
+  var stroke = Stroke {
+    tool,
+    start: center_of(from),
+    pointer: center_of(to),
+    places: [from],
+    before: plan,
+    after: plan,
+  }
+
   if tool == :lay {
     stroke.lay_toward(to)
   } else if grid.way(from, to, (a, b) => plan.tracks.has(Track.between(a, b))) is some(line) {
@@ -63,6 +72,15 @@ pub fn Stroke.move_to(edit self, pointer: Vec2, is_end: Bool = false) {
   }
 
   @pointer = pointer
+}
+
+// The stroke turned out to be a tap, so only where it began counts.
+pub fn Stroke.end_as_tap(edit self) {
+  claim @tool == old @tool and identical(@before, old @before)
+  claim if @tool == :lay { identical(@after, @before) }
+
+  (@after, @pointer, @is_out_of_rail) = (@before, @start, false)
+  if @tool == :lift { @lift_toward(copy @start) }
 }
 
 // Going back a step takes up the last piece.
