@@ -86,6 +86,9 @@ class Tab:
                  "dial.dispatchEvent(new Event('input', { bubbles: true })) }")
         self.settle()
 
+    def page_height(self):
+        return self.run("Math.ceil(document.querySelector('.side').getBoundingClientRect().bottom + scrollY)")
+
     def tallies(self):
         return self.run("[...document.querySelectorAll('#rail-left, #on-time')].map(e => e.textContent)")
 
@@ -97,18 +100,18 @@ class Tab:
                  box["y"] + box["height"] / 2 + (row * 0.866 - 5.096) * scale)
                 for column, row in places]
 
-    def mouse(self, kind, pixel):
-        self.call("Input.dispatchMouseEvent", type=kind, x=pixel[0], y=pixel[1], button="left",
-                  buttons=int(kind != "mouseReleased"), clickCount=int(kind != "mouseMoved"))
+    def mouse(self, kind, pixel, button="left"):
+        self.call("Input.dispatchMouseEvent", type=kind, x=pixel[0], y=pixel[1], button=button,
+                  clickCount=int(kind != "mouseMoved"))
 
-    def drag(self, places, rest=0):
+    def drag(self, places, rest=0, button="left"):
         pixels = self.pixels_of(places)
-        self.mouse("mousePressed", pixels[0])
+        self.mouse("mousePressed", pixels[0], button)
         for pixel in pixels[1:]:
-            self.mouse("mouseMoved", pixel)
+            self.mouse("mouseMoved", pixel, button)
         time.sleep(rest)
         self.settle()
-        self.mouse("mouseReleased", pixels[-1])
+        self.mouse("mouseReleased", pixels[-1], button)
         self.settle()
 
 
@@ -129,12 +132,43 @@ def last_drag_solves(tab):
     return after_drag == SOLVED and tab.tallies() == NEARLY_SOLVED
 
 
+def lifting_unsolves(tab):
+    tab.drag(COBNUT_LINE)
+    tab.drag([(9.4, 2), (10.6, 2)], rest=0.5, button="right")
+    return tab.tallies() == ["18 of 72 to spare", "50 of 64 on time"]
+
+
+def hasty_drag_solves(tab):
+    """The map has just changed size, and no frame has been drawn since."""
+    tab.run("window.frames_due = []; window.next_frame = requestAnimationFrame;"
+            "requestAnimationFrame = draw => frames_due.push(draw)")
+    tab.run("new Promise(done => next_frame(() => next_frame(done)))")
+    tab.run("document.documentElement.style.overflow = 'hidden'")
+    start, end = tab.pixels_of(COBNUT_LINE)
+    tab.mouse("mousePressed", start)
+    tab.run("requestAnimationFrame = next_frame; frames_due.forEach(draw => next_frame(draw))")
+    tab.settle()
+    tab.mouse("mouseMoved", end)
+    tab.mouse("mouseReleased", end)
+    return tab.tallies() == SOLVED
+
+
 def failures(tab):
     for width, height in [(720, 1295), (500, 1165), (500, 1395), (850, 1390)]:
         for is_asking in [False, True]:
             nearly_solve(tab, width, height, is_asking)
             if not last_drag_solves(tab):
                 yield f"{width} by {height}, with {'a' if is_asking else 'no'} question open"
+
+    # Whatever the fonts, these windows are a little too short for the page until it's solved.
+    for width in [420, 860]:
+        for is_asking in [False, True]:
+            nearly_solve(tab, width, 1200, is_asking)
+            height = tab.page_height() - 8
+            for check in [last_drag_solves, lifting_unsolves, hasty_drag_solves]:
+                nearly_solve(tab, width, height, is_asking)
+                if not check(tab):
+                    yield f"{width} by {height}, in {check.__name__}"
 
 
 def main():

@@ -93,6 +93,28 @@ test "a drag builds the same, however long it takes and whatever another pointer
   expect built_by(tab, pixels, true) == built_by(tab, pixels, false)
 }
 
+test "the map stays still under a drag that shortens or lengthens the page, even scrolled to its end" {
+  set_time_limit(480s)
+  tab = open_page()
+  tab.set_frame_rate(10)
+  tab.resize(each(500, 720), 1150)
+  tab.type("Bygone Tunnel", "8")
+  wait(200ms)
+  drag(tab, [spot(8, 12), spot(9, 12), spot(10, 10), spot(13, 10)])
+  for (button, tally) in [("Lay", "64 of 64 on time"), ("Lift", "50 of 64 on time")] {
+    tab.click(button)
+    tab.scroll_by(css(".hint"), 0.0, 2000.0)
+    point(tab, spot(8, 2))
+    before = tab.bounding_boxes(css("main, #map"))
+    tab.pointer_down()
+    point(tab, spot(13, 2))
+    wait(500ms)
+    expect tab.bounding_boxes(css("main, #map")) == before
+    tab.pointer_up()
+    expect tab.texts(css("#on-time")) == [tally]
+  }
+}
+
 // ## A press that slips
 
 // A finger is on a phone, and a mouse is in a large window.
