@@ -1,5 +1,6 @@
 // The page. rules/ books the day, draw/ pictures it, ui/ has the state and views, and days/ has the
 // puzzles.
+import page
 import widgets/toasts
 import widgets/tooltips
 import ./ui/camera
@@ -9,15 +10,29 @@ import ./ui/header { Header }
 import ./ui/keys
 import ./ui/map { MapView }
 import ./ui/panel { Panel }
+import ./ui/pointer
 import ./ui/ticket { QuestionTicket, Ticket }
 import ./ui/timeline { Timeline }
 
 view Page() {
+  var held_height: F64? = none
+
+  // The cards grow and shrink as track is drawn. If the page did too, it could scroll or lose its
+  // scrollbar, and the map would move under the pointer.
+  task hold_height_during_drag {
+    restart on pointer.is_drawing
+
+    @held_height = if pointer.is_drawing { page.rect(".side")?.height } else { none }
+  }
+
   <main class="dark" on.keydown={keys.press(event)}>
     <Header/>
     <MapView/>
     <Timeline/>
-    <div class="side">
+    <div
+      class="side"
+      style.height={if @held_height is some(height) { "{height}px" } else { "auto" }}
+    >
       if clock.asked is some(inquiry) {
         <QuestionTicket inquiry={inquiry}/>
       } else if camera.followed is some(trip) {

@@ -28,6 +28,21 @@ fn pegs_under(at: Vec2?) -> List<Glow>? {
   lights.pegs(country, try stroke.place_near(country, try at, 0.9))
 }
 
+// In a narrow window the map can grow as a ticket goes, which would be taken for a drag.
+fn fit_to(canvas: HTMLCanvasElement) {
+  size = device.size_of(canvas)
+  if size == camera.viewport.size { return }
+  camera.resize(size)
+  pointer.abandon_stroke()
+}
+
+// The map may have changed size since the last frame, which mustn't end a drag that begins now.
+fn press(event: PointerEvent) {
+  if device.has_gpu == true and @screen is some(canvas) { fit_to(canvas) }
+  cursor.hide()
+  pointer.press(event)
+}
+
 task draw {
   run while device.has_gpu == true and @screen is some(canvas)
   restart on game.plan
@@ -36,7 +51,7 @@ task draw {
   loop {
     _ = await Window.next_frame()
     graphics.resize_to_display(canvas)
-    camera.resize(device.size_of(canvas))
+    fit_to(canvas)
     scenery.draw(canvas, game.traffic, Cue {
       viewport: camera.viewport,
       time: F32(clock.now.time),
@@ -59,10 +74,7 @@ pub view MapView() {
       on.keydown={cursor.press(event)}
       on.keyup={if event.key == "Tab" { cursor.show() }}
       on.blur={cursor.hide()}
-      on.pointerdown={
-        cursor.hide()
-        pointer.press(event)
-      }
+      on.pointerdown={press(event)}
       on.pointermove={pointer.move(event)}
       on.pointerup={pointer.release(event)}
       on.pointercancel={pointer.cancel(event)}

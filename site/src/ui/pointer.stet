@@ -96,15 +96,14 @@ pub fn leave() { @hover = none }
 
 pub fn turn_wheel(event: PointerEvent) { camera.move(gestures.wheel(event, always_zooms: true)) }
 
-fn abandon_stroke() {
+pub fn abandon_stroke() {
   @drawing = none
   game.drop_preview()
 }
 
-// The keyboard, another finger or another tab can change the board in the middle of a stroke. And
-// in a narrow window the map can grow as a ticket goes, which would be taken for a drag.
+// The keyboard, another finger or another tab can change the board in the middle of a stroke.
 task end_stale_stroke {
-  restart on game.puzzle, game.settled, camera.viewport.size
+  restart on game.puzzle, game.settled
 
   abandon_stroke()
 }
