@@ -1,5 +1,7 @@
+import json
 import test_tabs { BrowserTab, css, wait }
 import ../looking { drag, open_page, pixel_at, point, spot }
+import ../rules/network { Track, tracks_through }
 import ./asking { ride_to_the_end, ticket, turn_answer }
 
 with test_tabs
@@ -191,6 +193,46 @@ test "a press is a tap up to 4 pixels, or a finger's up to 10, and does just wha
     if button == "Lay" and middle != spot(8, 5) {
       expect saved_by(tab, is_finger, pixel, way * (reach + 0.1)) is not none
     }
+  }
+}
+
+// ## A quick drag and a slow one
+
+// Drags straight from each corner to the next, in this many evenly spaced moves.
+fn drag_in(tab: BrowserTab, moves: Int, corners: [Vec2]) {
+  pixels = corners.map(corner => pixel_at(tab, corner))
+  point(tab, corners[0])
+  tab.pointer_down()
+  for i in 1..pixels.size {
+    for move in 1..=moves {
+      pixel = pixels[i - 1].mix(pixels[i], F32(move) / F32(moves))
+      tab.point_at(css("#map"), pixel.x, pixel.y)
+    }
+  }
+
+  tab.pointer_up()
+}
+
+test "a drag that goes straight back lays nothing, in however few moves" {
+  set_time_limit(480s)
+  tab = open_for(false)
+  for moves in [40, 8, 3, 2, 1] {
+    drag_in(tab, moves, [spot(8, 2), spot(13, 2), spot(8, 2)])
+    expect rail_left(tab) == untouched and tab.is_disabled("Undo")
+  }
+}
+
+test "a straight drag from Dimmock lays the same six pieces, in however few moves" {
+  set_time_limit(480s)
+  tab = open_for(false)
+  for moves in [40, 8, 5, 3, 2, 1] {
+    drag_in(tab, moves, [spot(8, 12), spot(13, 10)])
+    saved = tab.stored(:local, "progress") else panic("a drag is saved")
+    tracks =
+      json.parse(saved).at("work").at("monday").at("sketch").at("tracks").decode<List<Track>>()
+    expect rail_left(tab) == "21 of 72 to spare"
+    expect tracks_through([248, 249, 229, 230, 211, 212, 213]).all(track => tracks.has(track))
+    tab.click("Undo")
   }
 }
 
