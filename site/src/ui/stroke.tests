@@ -30,3 +30,48 @@ test "lifting takes just the track that's swept over" {
   lifted = stroke.before.tracks.filter(track => not stroke.after.tracks.has(track))
   expect lifted == tracks_through([106, 107, 108, 109])
 }
+
+// ## Any path, at any pace
+
+// A point on the map or a little off it, in twentieths of a place.
+data Corner { east: Int, south: Int } where -40 <= east <= 430 and -40 <= south <= 250
+
+type Moves = Int where 2 <= it <= 60
+
+fn Corner.point(self) -> Vec2 { vec2(F32(@east), F32(@south) * 0.866) / 20 }
+
+// The board after a drag that goes straight from each corner to the next, in this many moves.
+fn dragged(tool: Tool, plan: Plan, corners: [Vec2], moves: Int) -> List<Track> {
+  var stroke = Stroke(tool, plan, corners[0])
+  for i in 1..corners.size {
+    for move in 1..moves {
+      stroke.move_to(corners[i - 1] + (corners[i] - corners[i - 1]) * (F32(move) / F32(moves)))
+    }
+
+    stroke.move_to(corners[i], is_end: i == corners.size - 1)
+  }
+
+  stroke.after.tracks
+}
+
+test "a path builds the same, however many of its points are reported" (
+  tool: Tool,
+  corners: [Corner; 4],
+  moves: Moves,
+) {
+  set_time_limit(480s)
+  (plan, points) = (monday.new().start, corners.map(corner => corner.point()))
+  expect dragged(tool, plan, points, 1) == dragged(tool, plan, points, moves)
+}
+
+// Such paths run through junctions and between pieces, where two are as near as each other.
+test "so does one that's straight from the center of one place to another's" (
+  tool: Tool,
+  from: Place,
+  to: Place,
+  moves: Moves,
+) {
+  set_time_limit(480s)
+  (plan, points) = (monday.new().start, [center_of(from), center_of(to)])
+  expect dragged(tool, plan, points, 1) == dragged(tool, plan, points, moves)
+}
