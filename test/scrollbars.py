@@ -139,7 +139,7 @@ def lifting_unsolves(tab):
 
 
 def hasty_drag_solves(tab):
-    """The map has just changed size, and no frame has been drawn since."""
+    """The map has just changed size, and no frame has been drawn since. No move is reported."""
     tab.run("window.frames_due = []; window.next_frame = requestAnimationFrame;"
             "requestAnimationFrame = draw => frames_due.push(draw)")
     tab.run("new Promise(done => next_frame(() => next_frame(done)))")
@@ -148,7 +148,6 @@ def hasty_drag_solves(tab):
     tab.mouse("mousePressed", start)
     tab.run("requestAnimationFrame = next_frame; frames_due.forEach(draw => next_frame(draw))")
     tab.settle()
-    tab.mouse("mouseMoved", end)
     tab.mouse("mouseReleased", end)
     return tab.tallies() == SOLVED
 

@@ -15,6 +15,7 @@ pub var hover: Vec2? = none
 
 var pointers = gestures.Pointers.new()
 var drawing: Stroke? = none
+var drawing_pointer = 0
 pub live is_drawing = @drawing is not none
 
 // The acorn that was pressed on, which may have rolled on by the time it's let go.
@@ -44,21 +45,23 @@ pub fn press(event: PointerEvent) {
   is_lifting = @tool == :lift or event.shift or event.button == 2
   if is_lifting { @pressed = none }
   @drawing = Stroke(if is_lifting { :lift } else { :lay }, game.plan, point_of(event))
+  @drawing_pointer = event.id
 }
 
 pub fn move(event: PointerEvent) {
   @hover = point_of(event)
 
-  // A pointer that isn't down, or whose press may still be a tap, draws nothing.
+  if event.id == @drawing_pointer and edit @drawing is some(line) { line.move_to(point_of(event)) }
+
+  // A pointer that isn't down, or whose press may still be a tap, shows nothing.
   motion = @pointers.move(event) else return
   if motion.pointer_count > 1 { camera.move(motion) }
-  if edit @drawing is some(line) {
-    line.move_to(point_of(event))
-    game.preview(line.after)
-  }
+  if @drawing is some(line) { game.preview(line.after) }
 }
 
 pub fn release(event: PointerEvent) {
+  // This may be the first report since the press, and a long way from it.
+  _ = @pointers.move(event)
   is_tap = @pointers.lift(event)
   if @pointers.count() > 0 { return }
   if is_tap and @pressed is some(acorn) {

@@ -1,6 +1,6 @@
 // One drag of the pointer, or one run of the keyboard's cursor, which lays or lifts track.
 import shading { Vec2, vec2 }
-import ../draw/layout { center_of }
+import ../draw/layout { center_of, map_size }
 import ../rules/country { Country }
 import ../rules/grid { Place, place_count }
 import ../rules/network { Track, tracks_through }
@@ -10,6 +10,8 @@ pub type Tool = lay | lift
 
 // Track goes around a small obstacle by itself, but not around a lake.
 const longest_detour = 2
+
+const mesh_lines_per_place: F32 = 32
 
 // `before` is the plan as the stroke found it, and `after` is what the stroke has made of it so
 // far.
@@ -60,18 +62,45 @@ pub fn Stroke.between(tool: Tool, plan: Plan, from: Place, to: Place) -> Stroke 
   stroke
 }
 
-// A place has to be passed closely to be taken in, or a straight drag would zigzag. The place where
-// the stroke ends needn't be.
+// The pointer is taken to have come straight from where it was. A place has to be passed closely to
+// be taken in, or a straight drag would zigzag. The place where the stroke ends needn't be.
 pub fn Stroke.move_to(edit self, pointer: Vec2, is_end: Bool = false) {
   claim @tool == old @tool and identical(@before, old @before)
 
-  if @tool == :lift {
-    @lift_toward(pointer)
-  } else if place_near(@before.country, pointer, if is_end { 0.6 } else { 0.42 }) is some(place) {
-    @lay_toward(place)
+  if @tool == :lift { @lift_at(copy @start) }
+  for point in mesh_crossings(@pointer, pointer) { @pass(point, 0.42) }
+  if is_end { @pass(pointer, 0.6) }
+  @pointer = pointer
+}
+
+// Where a straight path crosses a fine mesh that lies over the map, in order. A stroke goes by
+// these and not by the pointer's reports, since they're the same however the path is cut up.
+fn mesh_crossings(from: Vec2, to: Vec2) -> List<Vec2> {
+  shares = shares_crossed(from.x, to.x, map_size.x) + shares_crossed(from.y, to.y, map_size.y)
+  shares.sorted().map(share => from + (to - from) * share)
+}
+
+// How far from one coordinate to the other each of the mesh's lines is, from 0 to 1.
+fn shares_crossed(from: F32, to: F32, map_length: F32) -> List<F32> {
+  var shares = List<F32>()
+  for line in lines_before(min(from, to), map_length)..lines_before(max(from, to), map_length) {
+    shares.push(((F32(line) + 0.5) / mesh_lines_per_place - from) / (to - from))
   }
 
-  @pointer = pointer
+  shares
+}
+
+// The mesh ends two places off the map, where nothing is in reach.
+fn lines_before(coordinate: F32, map_length: F32) -> Int {
+  (shading.clamp(coordinate, -2, map_length + 2) * mesh_lines_per_place).round().to_int_clamped()
+}
+
+fn Stroke.pass(edit self, point: Vec2, reach: F32) {
+  if @tool == :lift {
+    @lift_at(point)
+  } else if place_near(@before.country, point, reach) is some(place) {
+    @lay_toward(place)
+  }
 }
 
 // The stroke turned out to be a tap, so only where it began counts.
@@ -79,8 +108,8 @@ pub fn Stroke.end_as_tap(edit self) {
   claim @tool == old @tool and identical(@before, old @before)
   claim if @tool == :lay { identical(@after, @before) }
 
-  (@after, @pointer, @is_out_of_rail) = (@before, @start, false)
-  if @tool == :lift { @lift_toward(copy @start) }
+  (@after, @is_out_of_rail) = (@before, false)
+  if @tool == :lift { @lift_at(copy @start) }
 }
 
 // Going back a step takes up the last piece.
@@ -107,15 +136,15 @@ fn short_way(country: Country, from: Place, to: Place) -> List<Place>? {
   if way.size - 1 <= grid.distance(from, to) + longest_detour { way } else { none }
 }
 
-fn Stroke.lift_toward(edit self, pointer: Vec2) {
+fn Stroke.lift_at(edit self, at: Vec2) {
   proved require @tool == :lift
 
-  samples = ((pointer - @pointer).length() * 4).to_int_clamped(1, 200)
-  for i in 0..=samples {
-    at = @pointer.mix(pointer, F32(i) / F32(samples))
-    nearest = @before.tracks.min_by(track => distance_to(track, at)) else return
-    if distance_to(nearest, at) < 0.65 { @after.lift(nearest) }
-  }
+  // A path can run midway between two pieces. The first has a slight edge, so rounding never
+  // decides.
+  nearest = @before.tracks.min_by(
+    track => distance_to(track, at) + F32(track.low + track.high) / 10_000
+  ) else return
+  if distance_to(nearest, at) < 0.65 { @after.lift(nearest) }
 }
 
 fn distance_to(track: Track, at: Vec2) -> F32 {

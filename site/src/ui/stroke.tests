@@ -75,3 +75,9 @@ test "so does one that's straight from the center of one place to another's" (
   (plan, points) = (monday.new().start, [center_of(from), center_of(to)])
   expect dragged(tool, plan, points, 1) == dragged(tool, plan, points, moves)
 }
+
+test "rounding doesn't decide which piece is lifted, by a path that runs midway between two" {
+  (from, moves) = each((Place(229), 4), (Place(248), 5))
+  (plan, points) = (monday.new().start, [center_of(from), center_of(192)])
+  expect dragged(:lift, plan, points, 1) == dragged(:lift, plan, points, moves)
+}
