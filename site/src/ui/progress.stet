@@ -21,6 +21,14 @@ pub data Work {
 pub Work is Json
 
 fn Work.remember(edit self, board: Sketch) {
+  claim @earlier_boards.last() == board
+
+  // Only the oldest of the others can go, and only if ten are left.
+  spec oldest = old @earlier_boards.filter(other => other != board).first()
+  claim every other in old @earlier_boards {
+    @earlier_boards.has(other) or (oldest == other and @earlier_boards.size >= 10)
+  }
+
   @earlier_boards.retain(other => other != board)
   @earlier_boards.push(board)
   if @earlier_boards.size > max_earlier_boards { _ = @earlier_boards.remove(0) }
