@@ -290,6 +290,22 @@ test "a click closes a question unless it lifts a piece, and a pinch or an idle 
   expect ticket(tab) == [] and rail_left(tab) == "4 of 32 to spare"
 }
 
+test "with Lift, a click on an acorn picks it during a ride, and not otherwise" {
+  set_time_limit(480s)
+  tab = open_page()
+  tab.set_frame_rate(10)
+  tab.click("Lift")
+  shelf = spot(8, 2, east: -1.2, south: -0.5)
+  drag(tab, [shelf])
+  expect ticket(tab) == []
+
+  // The map has yet to close in, so the shelf is where it was.
+  tab.click("Ledger")
+  tab.click("Follow the 03:00 Ashby → Birchley")
+  drag(tab, [shelf])
+  expect ticket(tab)[0].ends_with("Cobnut → Dimmock, due by 08:00") and rail_left(tab) == untouched
+}
+
 test "a click asks about the acorn that was pressed, even if the board changes before it's let go" {
   set_time_limit(480s)
   tab = open_page()
