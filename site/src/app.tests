@@ -1,11 +1,12 @@
 import json
 import shading
-import test_tabs { becomes_true, css, open_blank_tab, open_tab, wait }
+import test_tabs { becomes_true, css, open_tab, wait }
 import ./days/week { Weekday }
 import ./draw/colors
 import ./draw/traffic { Traffic }
 import ./looking {
-  brightness, drag, hue, look, look_at_chart, open_page, point, redraw, show_time, spot,
+  brightness, drag, hue, look, look_at_chart, open_page, open_saved, point, redraw, save_of,
+  show_time, spot,
 }
 import ./rules/network { Track }
 import ./rules/plan { Sketch }
@@ -342,20 +343,11 @@ test "a piece that's lifted and drawn back, from either end, leaves the day as i
   expect outcome(tab) == before
 }
 
-// Opens the page at `today`, in a browser that has this work saved for `day`.
-fn open_with_saved(today: Weekday, day: Weekday, work: Work) -> test_tabs.BrowserTab {
-  tab = open_blank_tab()
-  saved = `{"today":"` + today.name + `","work":{"` + day.name + `":` + json.encode(work) + "}}"
-  tab.store(:local, "progress", saved)
-  tab.visit("/")
-  tab
-}
-
 test "a Saturday that was saved unsolved, for the order of its pieces, gets its tick back" {
   relaid = Track.between(95, 96)
   tracks = week.puzzle_for(:saturday).answer.tracks.filter(track => track != relaid) + [relaid]
   work = Work { sketch: Sketch { tracks, hours: [6, 5, 4] }, is_solved: false }
-  tab = open_with_saved(:saturday, :saturday, work)
+  tab = open_saved(save_of(:saturday, [(:saturday, json.encode(work))]))
   expect tab.texts(css("#rail-left, #on-time")) == ["4 of 52 to spare", "86 of 86 on time"]
   expect tab.texts(css(".solved")) == ["Sat"]
 }
@@ -367,11 +359,13 @@ test "a saved day is ticked just when its board solves it, whatever tick it was 
   was_ticked: Bool,
   is_in_order: Bool,
 ) {
+  set_time_limit(120s)
   puzzle = week.puzzle_for(day, seed)
   laid = puzzle.answer.tracks.reversed()[Int(is_a_piece_short)..]
   tracks: List<Track> = if is_in_order { laid.sorted() } else { laid }
   work = Work { sketch: Sketch { ..puzzle.answer, tracks }, is_solved: was_ticked, seed }
-  tab = open_with_saved(if day == :monday { :tuesday } else { :monday }, day, work)
+  other_day: Weekday = if day == :monday { :tuesday } else { :monday }
+  tab = open_saved(save_of(other_day, [(day, json.encode(work))]))
   is_ticked = tab.texts(css(".solved")) == [day.label]
 
   tab.click(css("[role=tab]", text: day.label))

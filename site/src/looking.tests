@@ -1,7 +1,11 @@
-// Helpers for the tests that look at the page.
+// The helpers that the page's tests share. A file of page tests imports from no other.
+import json { Json }
 import shading { Vec2, vec2 }
-import test_tabs { BrowserTab, TestColor, css, open_blank_tab, wait }
+import test_tabs { BrowserTab, TestColor, becomes_true, css, open_blank_tab, open_tab, wait }
+import ./days/week { Weekday }
 import ./draw/layout { Viewport }
+
+// ## Opening the page
 
 // A test's GPU is slow, so nothing is drawn until `redraw` asks for it.
 pub fn open_page(browser: Str = "tab") -> BrowserTab {
@@ -14,6 +18,97 @@ pub fn open_page(browser: Str = "tab") -> BrowserTab {
   tab
 }
 
+// Opens the day's answer, with Bygone's dial turned to these hours.
+pub fn turn_answer(tab: BrowserTab, day: Str, hours: Int) {
+  tab.click(day)
+  tab.click("Show an answer")
+  tab.type("Bygone Tunnel", "{hours}")
+}
+
+pub fn open_answer(day: Str, hours: Int) -> BrowserTab {
+  tab = open_tab("/")
+  tab.set_frame_rate(10)
+  turn_answer(tab, day, hours)
+  tab
+}
+
+// A save from before each of Sunday's countries was kept. A day's work can be any JSON.
+data OldSave { today: Weekday, work: Map<Text, json.Tree> }
+OldSave is Json
+
+// The text of a save that's open at `today`, and has this JSON for the work of each of these days.
+pub fn save_of(today: Weekday, days: [(Weekday, Text)]) -> Text {
+  work = Map.of(days, ((day, text)) => (Text(day.name), json.parse(text).tree()))
+  json.encode(OldSave { today, work })
+}
+
+pub fn open_saved(save: Str) -> BrowserTab {
+  tab = open_blank_tab()
+  tab.store(:local, "progress", save)
+  tab.visit("/")
+  tab
+}
+
+// ## Playing
+
+// A point of the country, which is `east` and `south` of the center of a place.
+pub fn spot(column: Int, row: Int, east: F32 = 0, south: F32 = 0) -> Vec2 {
+  vec2(F32(column) + F32(row % 2) / 2 + east, F32(row) * 0.866 + south)
+}
+
+// Where Cobnut's acorns lie on Monday, until it has track.
+pub const cobnut_shelf: Vec2 = spot(8, 2, east: -1.2, south: -0.5)
+
+pub fn pixel_at(tab: BrowserTab, at: Vec2) -> Vec2 {
+  box = tab.bounding_box(css("#map"))
+  Viewport { size: vec2(F32(box.width), F32(box.height)) }.pixel_of(at)
+}
+
+pub fn point(tab: BrowserTab, at: Vec2) {
+  pixel = pixel_at(tab, at)
+  tab.point_at(css("#map"), pixel.x, pixel.y)
+}
+
+pub fn drag(tab: BrowserTab, points: [Vec2]) {
+  point(tab, points[0])
+  tab.pointer_down()
+  for at in points[1..] { point(tab, at) }
+  tab.pointer_up()
+}
+
+// Presses keys on the map, such as "right*6 enter". The cursor begins at Ashby, which is at column
+// 2 and row 4 on Monday.
+pub fn press_keys(tab: BrowserTab, keys: Str) {
+  for word in keys.words() {
+    (key, times) = word.cut('*')
+    for _ in 0..(times?.to_int() else 1) { tab.press_in(css("#map"), key) }
+  }
+}
+
+pub fn ride_to_the_end(tab: BrowserTab) {
+  tab.click("4×")
+  expect becomes_true(20s, () => tab.attribute("Pause", "aria-pressed") == "true")
+}
+
+// ## Reading the text
+
+// The rail, the dials, the tally and the days that are ticked.
+pub fn summary(tab: BrowserTab) -> List<Text> {
+  tab.texts(css("#rail-left, output, #on-time")) + tab.texts(css(".solved"))
+}
+
+pub fn rail_left(tab: BrowserTab) -> Text { tab.texts(css("#rail-left"))[0] }
+
+pub fn ticket(tab: BrowserTab) -> List<Text> { tab.texts(css("article h3, #wrong p, article li")) }
+
+pub fn is_all_inked(tab: BrowserTab) -> Bool { tab.count(css("li.ahead")) == 0 }
+
+pub fn is_paused_at(tab: BrowserTab, time: Str) -> Bool {
+  tab.texts(css("#clock")) == [time] and tab.attribute("Pause", "aria-pressed") == "true"
+}
+
+// ## Looking at the picture
+
 pub fn redraw(tab: BrowserTab) {
   tab.set_gpu_drawing(true)
   wait(35ms)
@@ -24,16 +119,6 @@ pub fn redraw(tab: BrowserTab) {
 pub fn show_time(tab: BrowserTab, hour: Int, minute: Int = 0) {
   tab.type("Time of day", "{hour * 60 + minute}")
   redraw(tab)
-}
-
-// A point of the country, which is `east` and `south` of the center of a place.
-pub fn spot(column: Int, row: Int, east: F32 = 0, south: F32 = 0) -> Vec2 {
-  vec2(F32(column) + F32(row % 2) / 2 + east, F32(row) * 0.866 + south)
-}
-
-pub fn pixel_at(tab: BrowserTab, at: Vec2) -> Vec2 {
-  box = tab.bounding_box(css("#map"))
-  Viewport { size: vec2(F32(box.width), F32(box.height)) }.pixel_of(at)
 }
 
 pub fn look(tab: BrowserTab, at: Vec2) -> TestColor {
@@ -50,16 +135,9 @@ pub fn look_at_chart(tab: BrowserTab, hour: F64, east: F64, reach: F64 = 1.0) ->
   near.max_by(color => color.r) else panic("there are three")
 }
 
-pub fn point(tab: BrowserTab, at: Vec2) {
-  pixel = pixel_at(tab, at)
-  tab.point_at(css("#map"), pixel.x, pixel.y)
-}
-
-pub fn drag(tab: BrowserTab, points: [Vec2]) {
-  point(tab, points[0])
-  tab.pointer_down()
-  for at in points[1..] { point(tab, at) }
-  tab.pointer_up()
+// The places that are lit, of these.
+pub fn lit(tab: BrowserTab, places: [(Int, Int)]) -> List<(Int, Int)> {
+  places.filter(((column, row)) => brightness(look(tab, spot(column, row))) > 250)
 }
 
 pub fn brightness(color: TestColor) -> Int { (Int(color.r) + color.g + color.b) / 3 }

@@ -1,28 +1,8 @@
 // Asking why an acorn was left behind, as the page's text tells it.
-import test_tabs { BrowserTab, becomes_true, css, open_tab, wait }
+import test_tabs { css, open_tab, wait }
+import ../looking { open_answer, ride_to_the_end, ticket }
 
 with test_tabs
-
-// Opens the day's answer, with Bygone's dial turned to these hours.
-pub fn turn_answer(tab: BrowserTab, day: Str, hours: Int) {
-  tab.click(day)
-  tab.click("Show an answer")
-  tab.type("Bygone Tunnel", "{hours}")
-}
-
-pub fn open_answer(day: Str, hours: Int) -> BrowserTab {
-  tab = open_tab("/")
-  tab.set_frame_rate(10)
-  turn_answer(tab, day, hours)
-  tab
-}
-
-pub fn ticket(tab: BrowserTab) -> List<Text> { tab.texts(css("article h3, #wrong p, article li")) }
-
-pub fn ride_to_the_end(tab: BrowserTab) {
-  tab.click("4×")
-  expect becomes_true(20s, () => tab.attribute("Pause", "aria-pressed") == "true")
-}
 
 test "Monday's 17:30 is held up in the tunnel, and its holder can be followed" {
   set_time_limit(480s)

@@ -1,16 +1,11 @@
 // A question that stays open while the board changes.
 import test_tabs { BrowserTab, css, open_tab, wait }
-import ../looking { drag, open_page, spot }
-import ./asking { open_answer, ride_to_the_end, ticket }
-import ./cursor { press_keys }
-
-with test_tabs
-
-pub fn is_paused_at(tab: BrowserTab, time: Str) -> Bool {
-  tab.texts(css("#clock")) == [time] and tab.attribute("Pause", "aria-pressed") == "true"
+import ../looking {
+  drag, is_all_inked, is_paused_at, open_answer, open_page, press_keys, ride_to_the_end, spot,
+  ticket,
 }
 
-pub fn is_all_inked(tab: BrowserTab) -> Bool { tab.count(css("li.ahead")) == 0 }
+with test_tabs
 
 test "the answer follows the dial, Undo and Redo, and is always about the same acorn" {
   set_time_limit(480s)

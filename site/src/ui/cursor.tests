@@ -1,33 +1,22 @@
 import json
 import test_tabs { BrowserTab, css, open_tab, wait }
 import ../days/monday
-import ../looking { brightness, look, open_page, redraw, show_time, spot }
+import ../looking {
+  brightness, lit, look, open_answer, open_page, press_keys, rail_left, redraw, ride_to_the_end,
+  show_time, spot, summary, ticket,
+}
 import ../rules/grid { Place, column_of, row_of }
 import ../rules/network { Track }
 import ../rules/plan { Sketch }
-import ./asking { open_answer, ride_to_the_end, ticket }
-import ./ghosts { lit }
-import ./pointer { rail_left }
 
 with test_tabs
-
-// Presses keys on the map, such as "right*6 enter". The cursor begins at Ashby, which is at column
-// 2 and row 4 on Monday.
-pub fn press_keys(tab: BrowserTab, keys: Str) {
-  for word in keys.words() {
-    (key, times) = word.cut('*')
-    for _ in 0..(times?.to_int() else 1) { tab.press_in(css("#map"), key) }
-  }
-}
-
-fn summary(tab: BrowserTab) -> List<Text> { tab.texts(css("#rail-left, #on-time")) }
 
 test "Monday is solved with the keyboard alone" {
   tab = open_tab("/")
   press_keys(tab, "up*2 right*6 enter right*5 enter")
   press_keys(tab, "down*8 enter left*3 enter enter left*2 down*2 enter")
   for _ in 0..4 { tab.press_in("Bygone Tunnel", "right") }
-  expect summary(tab) == ["16 of 72 to spare", "64 of 64 on time"]
+  expect summary(tab) == ["16 of 72 to spare", "−8 h", "64 of 64 on time", "Mon"]
 }
 
 fn walk(tab: BrowserTab, from: Place, to: Place) {
@@ -67,20 +56,20 @@ test "lifting follows the line around its bends, and so does Enter with the Lift
 
   // It's seventeen pieces from Ashby to the tunnel's mouth, whose yard also has Elmstead's line.
   press_keys(tab, "enter right*15 enter")
-  expect summary(tab) == ["44 of 72 to spare", "18 of 64 on time"]
+  expect summary(tab) == ["44 of 72 to spare", "−4 h", "18 of 64 on time"]
   tab.click("Undo")
-  expect summary(tab) == ["27 of 72 to spare", "50 of 64 on time"]
+  expect summary(tab) == ["27 of 72 to spare", "−4 h", "50 of 64 on time"]
 }
 
 test "a line that's given up, left, or overtaken by an undo builds nothing" {
   tab = open_tab("/")
   tab.type("Bygone Tunnel", "5")
   press_keys(tab, "up*2 right*6 enter right*5")
-  expect summary(tab)[0] == "22 of 72 to spare"
+  expect rail_left(tab) == "22 of 72 to spare"
   press_keys(tab, each("escape", "tab", "ctrl+z"))
-  expect summary(tab)[0] == "27 of 72 to spare"
+  expect rail_left(tab) == "27 of 72 to spare"
   press_keys(tab, "enter")
-  expect summary(tab)[0] == "27 of 72 to spare"
+  expect rail_left(tab) == "27 of 72 to spare"
 }
 
 test "the keys zoom the map, which keeps the cursor's ring in view" {

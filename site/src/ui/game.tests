@@ -1,13 +1,8 @@
 import json
-import test_tabs { BrowserTab, css, open_blank_tab, open_tab, wait }
-import ../looking { drag, open_page, point, spot }
+import test_tabs { BrowserTab, css, open_tab, wait }
+import ../looking { drag, open_page, open_saved, point, save_of, spot, summary }
 
 with test_tabs
-
-// The rail, the dials, the tally and the days that are ticked.
-fn summary(tab: BrowserTab) -> List<Text> {
-  tab.texts(css("#rail-left, output, #on-time")) + tab.texts(css(".solved"))
-}
 
 // ## Any run of the controls, against a plain model
 
@@ -227,10 +222,7 @@ fn open_after_visits(count: Int) -> BrowserTab {
     earlier_boards: List.filled_by(count, hours => Sketch { hours: [Hours(hours)] }),
   }
 
-  tab = open_blank_tab()
-  tab.store(:local, "progress", `{"today":"monday","work":{"monday":` + json.encode(work) + "}}")
-  tab.visit("/")
-  tab
+  open_saved(save_of(:monday, [(:monday, json.encode(work))]))
 }
 
 // Whether a new visit opens with this board, or Undo then goes back to it.

@@ -1,9 +1,9 @@
 // Asking why an acorn was left behind, as the map and the chart show it.
 import test_tabs { BrowserTab, TestColor, becomes_true, css, wait }
-import ../looking { brightness, drag, look, look_at_chart, open_page, point, redraw, spot }
-import ./asking { ride_to_the_end, ticket, turn_answer }
-import ./clock { is_all_inked, is_paused_at }
-import ./pointer { rail_left }
+import ../looking {
+  brightness, cobnut_shelf, drag, is_all_inked, is_paused_at, lit, look, look_at_chart, open_page,
+  point, rail_left, redraw, ride_to_the_end, spot, ticket, turn_answer,
+}
 
 with test_tabs
 
@@ -105,11 +105,6 @@ test "the map closes in on a ghost, and the clock runs back while it's in the tu
   expect tab.texts(css("#clock")) == ["09:00"]
 }
 
-// The places that are lit, of these.
-pub fn lit(tab: BrowserTab, places: [(Int, Int)]) -> List<(Int, Int)> {
-  places.filter(((column, row)) => brightness(look(tab, spot(column, row))) > 250)
-}
-
 fn is_ringed(tab: BrowserTab, column: Int, row: Int) -> Bool {
   is_clash_red(look(tab, spot(column, row, south: 0.7)))
 }
@@ -165,8 +160,7 @@ test "with no way, the lights stay through building, and spread along track as i
 test "a click on a refused acorn asks about it, and a drag from it lays track" {
   set_time_limit(480s)
   tab = open_page()
-  shelf = spot(8, 2, east: -1.2, south: -0.5)
-  drag(tab, [shelf])
+  drag(tab, [cobnut_shelf])
   redraw(tab)
   expect ticket(tab)[0] == "Left behind: the 10:00 Cobnut → Dimmock, due by 08:00"
   expect lit(tab, [(7, 2), (8, 2), (9, 2), (13, 2), (8, 12)]) == [(8, 2)] and is_ringed(tab, 8, 12)
@@ -175,7 +169,7 @@ test "a click on a refused acorn asks about it, and a drag from it lays track" {
   // The gap can also be filled while it's on show. The shelf is nearest to column 6 of row 1.
   if each(true, false) { tab.click("Stop following") }
   before = ticket(tab)
-  drag(tab, [shelf, spot(10, 2)])
+  drag(tab, [cobnut_shelf, spot(10, 2)])
   expect ticket(tab) == before and tab.texts(css("#rail-left")) == ["23 of 72 to spare"]
 }
 

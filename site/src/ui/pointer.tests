@@ -1,14 +1,14 @@
 import json
 import test_tabs { BrowserTab, css, wait }
-import ../looking { drag, open_page, pixel_at, point, spot }
+import ../looking {
+  cobnut_shelf, drag, open_page, pixel_at, point, rail_left, ride_to_the_end, spot, ticket,
+  turn_answer,
+}
 import ../rules/network { Track, tracks_through }
-import ./asking { ride_to_the_end, ticket, turn_answer }
 
 with test_tabs
 
 const untouched = "27 of 72 to spare"
-
-pub fn rail_left(tab: BrowserTab) -> Text { tab.texts(css("#rail-left"))[0] }
 
 // Follows an acorn until the map has closed in on it.
 fn close_in(tab: BrowserTab) {
@@ -48,7 +48,7 @@ test "a tap asks about a refused acorn, and the tap that puts its ticket away la
   tab = open_page()
   tab.resize(720, 800)
   wait(50ms)
-  (map, shelf) = (css("#map"), pixel_at(tab, spot(8, 2, east: -1.2, south: -0.5)))
+  (map, shelf) = (css("#map"), pixel_at(tab, cobnut_shelf))
   height = tab.bounding_box(map).height
   tab.finger_down(map, shelf.x, shelf.y)
   tab.finger_up()
@@ -295,21 +295,20 @@ test "with Lift, a click on an acorn picks it during a ride, and not otherwise" 
   tab = open_page()
   tab.set_frame_rate(10)
   tab.click("Lift")
-  shelf = spot(8, 2, east: -1.2, south: -0.5)
-  drag(tab, [shelf])
+  drag(tab, [cobnut_shelf])
   expect ticket(tab) == []
 
   // The map has yet to close in, so the shelf is where it was.
   tab.click("Ledger")
   tab.click("Follow the 03:00 Ashby → Birchley")
-  drag(tab, [shelf])
+  drag(tab, [cobnut_shelf])
   expect ticket(tab)[0].ends_with("Cobnut → Dimmock, due by 08:00") and rail_left(tab) == untouched
 }
 
 test "a click asks about the acorn that was pressed, even if the board changes before it's let go" {
   set_time_limit(480s)
   tab = open_page()
-  point(tab, spot(8, 2, east: -1.2, south: -0.5))
+  point(tab, cobnut_shelf)
   tab.pointer_down()
 
   // This leaves Ashby's acorns behind too, and some of them have earlier turns.

@@ -1,4 +1,5 @@
-import test_tabs { BrowserTab, css, open_blank_tab, open_tab }
+import test_tabs { BrowserTab, css }
+import ../looking { open_saved, save_of, summary }
 
 fn answer_to(day: Weekday) -> Work {
   Work { sketch: week.puzzle_for(day).answer, is_solved: true }
@@ -6,29 +7,13 @@ fn answer_to(day: Weekday) -> Work {
 
 // What's saved when Monday is open and has this text for its work, and Tuesday has been solved.
 fn saved_with_monday(monday: Str) -> Text {
-  `{"today":"monday","work":{"monday":`
-    + monday
-    + `,"tuesday":`
-    + json.encode(answer_to(:tuesday))
-    + "}}"
-}
-
-fn open_with(saved: Str) -> BrowserTab {
-  tab = open_blank_tab()
-  tab.store(:local, "progress", saved)
-  tab.visit("/")
-  tab
-}
-
-// The rail, the dials, the tally and the days that are ticked.
-fn summary(tab: BrowserTab) -> List<Text> {
-  tab.texts(css("#rail-left, output, #on-time")) + tab.texts(css(".solved"))
+  save_of(:monday, [(:monday, monday), (:tuesday, json.encode(answer_to(:tuesday)))])
 }
 
 test "a piece that's off the map is lost, and nothing else is" with test_tabs {
   monday =
     json.encode(answer_to(:monday)).replace(`"tracks":[`, `"tracks":[{"low":259,"high":260},`)
-  tab = open_with(saved_with_monday(monday))
+  tab = open_saved(saved_with_monday(monday))
   expect summary(tab) == ["16 of 72 to spare", "−8 h", "64 of 64 on time", "Mon", "Tue"]
 
   // The next save keeps all that was rescued, and sets the damaged text aside.
@@ -39,18 +24,18 @@ test "a piece that's off the map is lost, and nothing else is" with test_tabs {
 }
 
 test "a day whose work can't be read starts over, and the others are kept" with test_tabs {
-  tab = open_with(saved_with_monday(each("null", "7", "[]", "\{}", `{"sketch":{"tracks":7}}`)))
+  tab = open_saved(saved_with_monday(each("null", "7", "[]", "\{}", `{"sketch":{"tracks":7}}`)))
   expect summary(tab) == ["27 of 72 to spare", "−4 h", "50 of 64 on time", "Tue"]
 }
 
 test "a day that has lost its list of pieces starts over, and isn't left bare" with test_tabs {
-  tab = open_with(saved_with_monday(`{"sketch":{"hours":[3]},"is_solved":false}`))
+  tab = open_saved(saved_with_monday(`{"sketch":{"hours":[3]},"is_solved":false}`))
   expect summary(tab) == ["27 of 72 to spare", "−4 h", "50 of 64 on time", "Tue"]
 }
 
 test "a save with no days to read opens a fresh week, and its text is set aside" with test_tabs {
   ruined: Text = each(saved_with_monday("\{}").first_bytes(90), "[]", `{"today":"friday","work":7}`)
-  tab = open_with(ruined)
+  tab = open_saved(ruined)
   expect summary(tab) == ["27 of 72 to spare", "−4 h", "50 of 64 on time"]
   tab.click("Show an answer")
   tab.reload()
@@ -58,19 +43,19 @@ test "a save with no days to read opens a fresh week, and its text is set aside"
 }
 
 test "a tick that's saved with an empty board isn't believed" with test_tabs {
-  tab = open_with(saved_with_monday(json.encode(Work { sketch: Sketch {}, is_solved: true })))
+  tab = open_saved(saved_with_monday(json.encode(Work { sketch: Sketch {}, is_solved: true })))
   expect summary(tab) == ["72 of 72 to spare", "shut", "0 of 64 on time", "Tue"]
 }
 
 test "a day that loses a piece to damage loses its tick, and keeps the rest" with test_tabs {
   // This is the piece that leaves Cobnut.
   monday = json.encode(answer_to(:monday)).replace(`{"low":48,"high":49}`, `{"low":48,"high":260}`)
-  tab = open_with(saved_with_monday(monday))
+  tab = open_saved(saved_with_monday(monday))
   expect summary(tab) == ["17 of 72 to spare", "−8 h", "50 of 64 on time", "Tue"]
 }
 
 test "a tick that turns up while the page is open is judged too" with test_tabs {
-  tab = open_with(saved_with_monday(json.encode(answer_to(:monday))))
+  tab = open_saved(saved_with_monday(json.encode(answer_to(:monday))))
   tab.click("Wed")
   expect tab.texts(css(".solved")) == ["Mon", "Tue"]
   unwound = Work { sketch: Sketch { ..answer_to(:monday).sketch, hours: [0] }, is_solved: true }
@@ -79,7 +64,7 @@ test "a tick that turns up while the page is open is judged too" with test_tabs 
 }
 
 test "with no room to save, the board still works, and its tick is true" with test_tabs {
-  tab = open_with(saved_with_monday(json.encode(answer_to(:monday))))
+  tab = open_saved(saved_with_monday(json.encode(answer_to(:monday))))
   tab.set_storage_full(true)
   tab.type("Bygone Tunnel", "0")
   expect summary(tab) == ["16 of 72 to spare", "shut", "0 of 64 on time", "Tue"]
@@ -100,7 +85,7 @@ test "the latest ten earlier boards are kept, once each" {
 
 // This tab is on `day`, and doesn't know that another has solved Monday.
 fn open_behind(day: Weekday) -> BrowserTab {
-  tab = open_with(json.encode(Progress { today: day }))
+  tab = open_saved(json.encode(Progress { today: day }))
   tab.store(:local, "progress", saved_with_monday(json.encode(answer_to(:monday))), is_heard: false)
   tab
 }

@@ -4,8 +4,7 @@ import ../days/tuesday
 import ../draw/layout { center_of }
 import ../draw/lights
 import ../draw/traffic { Traffic }
-import ../looking { drag, open_page, point, spot }
-import ./pointer { rail_left }
+import ../looking { cobnut_shelf, drag, open_page, point, rail_left, spot }
 
 with test_tabs
 
@@ -223,7 +222,7 @@ test "on a phone, the ticket stays in view through a drag and Undo, and a click 
   tab = open_page()
   tab.resize(390, 800)
   wait(50ms)
-  drag(tab, [spot(8, 2, east: -1.2, south: -0.5)])
+  drag(tab, [cobnut_shelf])
   wait(50ms)
   asked = tab.texts(css("article"))
   expect asked[0].contains("Cobnut → Dimmock")
