@@ -1,7 +1,9 @@
 // The helpers that the page's tests share. A file of page tests imports from no other.
 import json { Json }
 import shading { Vec2, vec2 }
-import test_tabs { BrowserTab, TestColor, becomes_true, css, open_blank_tab, open_tab, wait }
+import test_tabs {
+  BoundingBox, BrowserTab, TestColor, becomes_true, css, open_blank_tab, open_tab, wait,
+}
 import ./days/week { Weekday }
 import ./draw/layout { Viewport }
 
@@ -85,6 +87,22 @@ pub fn press_keys(tab: BrowserTab, keys: Str) {
   }
 }
 
+// Follows one of Ashby's acorns or its ghost at 4×, on Tuesday's answer with Bygone at these hours.
+pub fn follow_on_tuesday(
+  tab: BrowserTab,
+  window: BoundingBox,
+  hours: Int,
+  sent: Str,
+  button: Str = "Follow the",
+) {
+  tab.resize(window.width.to_int_clamped(), window.height.to_int_clamped())
+  tab.set_frame_rate(10)
+  turn_answer(tab, "Tue", hours)
+  tab.click("4×")
+  tab.click("Ledger")
+  tab.click("{button} {sent} Ashby → Birchley")
+}
+
 pub fn ride_to_the_end(tab: BrowserTab) {
   tab.click("4×")
   expect becomes_true(20s, () => tab.attribute("Pause", "aria-pressed") == "true")
@@ -107,6 +125,38 @@ pub fn is_paused_at(tab: BrowserTab, time: Str) -> Bool {
   tab.texts(css("#clock")) == [time] and tab.attribute("Pause", "aria-pressed") == "true"
 }
 
+// ## Measuring the window
+
+pub fn pixels_between_villages(tab: BrowserTab) -> F64 {
+  tab.bounding_box(css(".sign", text: "Dimmock")).x
+    - tab.bounding_box(css(".sign", text: "Birchley")).x
+}
+
+pub fn window_of(width: Int, height: Int) -> BoundingBox {
+  BoundingBox { x: 0.0, y: 0.0, width: F64(width), height: F64(height) }
+}
+
+// This allows half a pixel, since a box scrolls by whole ones.
+pub fn is_within(inner: BoundingBox, outer: BoundingBox) -> Bool {
+  inner.x >= outer.x - 0.5
+    and inner.y >= outer.y - 0.5
+    and inner.x + inner.width <= outer.x + outer.width + 0.5
+    and inner.y + inner.height <= outer.y + outer.height + 0.5
+}
+
+// Says whether each line is in view. "Stop following" always has to be.
+pub fn lines_in_view(tab: BrowserTab, window: BoundingBox) -> List<Bool> {
+  boxes = tab.bounding_boxes(css("article, article ol, article li, article > button"))
+  (ticket, list, button) = (boxes[0], boxes[1], boxes[boxes.size - 1])
+  expect is_within(button, ticket) and is_within(button, window)
+  boxes[2..boxes.size - 1].map(line => [list, ticket, window].all(outer => is_within(line, outer)))
+}
+
+pub fn expect_wrong_in_view(tab: BrowserTab, window: BoundingBox) {
+  wrong = tab.bounding_box(css("#wrong"))
+  expect is_within(wrong, tab.bounding_box(css("article"))) and is_within(wrong, window)
+}
+
 // ## Looking at the picture
 
 pub fn redraw(tab: BrowserTab) {
@@ -118,6 +168,14 @@ pub fn redraw(tab: BrowserTab) {
 // Stops the clock at a time of day, and draws that moment.
 pub fn show_time(tab: BrowserTab, hour: Int, minute: Int = 0) {
   tab.type("Time of day", "{hour * 60 + minute}")
+  redraw(tab)
+}
+
+// Lets the map draw back, and then draws it.
+pub fn settle(tab: BrowserTab) {
+  wait(1s)
+  tab.set_frame_rate(60)
+  wait(100ms)
   redraw(tab)
 }
 
@@ -139,6 +197,14 @@ pub fn look_at_chart(tab: BrowserTab, hour: F64, east: F64, reach: F64 = 1.0) ->
 pub fn lit(tab: BrowserTab, places: [(Int, Int)]) -> List<(Int, Int)> {
   places.filter(((column, row)) => brightness(look(tab, spot(column, row))) > 250)
 }
+
+pub fn is_ringed(tab: BrowserTab, column: Int, row: Int) -> Bool {
+  is_clash_red(look(tab, spot(column, row, south: 0.7)))
+}
+
+pub fn is_clash_red(color: TestColor) -> Bool { color.r > 200 and color.g < 40 and color.b < 80 }
+
+pub fn is_pale_blue(color: TestColor) -> Bool { brightness(color) > 180 and color.b > color.r }
 
 pub fn brightness(color: TestColor) -> Int { (Int(color.r) + color.g + color.b) / 3 }
 

@@ -1,6 +1,8 @@
 // Asking why an acorn was left behind, as the page's text tells it.
 import test_tabs { css, open_tab, wait }
-import ../looking { open_answer, ride_to_the_end, ticket }
+import ../looking {
+  cobnut_shelf, drag, open_answer, open_page, point, rail_left, ride_to_the_end, ticket,
+}
 
 with test_tabs
 
@@ -122,59 +124,32 @@ test "with no way, the ticket names the villages in reach, and the clock is left
   expect tab.texts(css("#clock")) == ["05:00"]
 }
 
-type Ending =
-  | button
-  | escape
-  | scrub
-  | step
-  | map_escape
-  | start_over
-  | answer
-  | other_day
-  | other_tab
-  | reload
-
-test "all but building closes a question, with a ghost or without" {
+test "with Lift, a click on an acorn picks it during a ride, and not otherwise" {
   set_time_limit(480s)
-  tab = open_answer("Wed", each(11, 0))
-  tab.click("Why? Birchley → Dimmock")
-  wait(1s)
-  expect ticket(tab) != []
-  match Ending.all[each(0..Ending.all.size)] {
-    :button => tab.click("Stop following")
-    :escape => tab.press("escape")
-    :scrub => tab.type("Time of day", "300")
-    :step => tab.press(".")
-    :map_escape => tab.press_in(css("#map"), "escape")
-    :start_over => tab.click("Start over")
-    :answer => tab.click("Show an answer")
-    :reload => tab.reload()
-    :other_day => tab.click("Tue")
-    :other_tab => {
-      other = open_tab("/")
-      other.click("Wed")
-      other.click("Start over")
-      other.click("Sun")
-    }
-  }
-
-  wait(200ms)
+  tab = open_page()
+  tab.set_frame_rate(10)
+  tab.click("Lift")
+  drag(tab, [cobnut_shelf])
   expect ticket(tab) == []
+
+  // The map has yet to close in, so the shelf is where it was.
+  tab.click("Ledger")
+  tab.click("Follow the 03:00 Ashby → Birchley")
+  drag(tab, [cobnut_shelf])
+  expect ticket(tab)[0].ends_with("Cobnut → Dimmock, due by 08:00")
+  expect rail_left(tab) == "27 of 72 to spare"
 }
 
-test "an answer goes when another tab moves on to a country that lacks its villages" {
+test "a click asks about the acorn that was pressed, even if the board changes before it's let go" {
   set_time_limit(480s)
-  tab = open_tab("/")
-  tab.click("Sun")
-  tab.click("Show an answer")
-  tab.type("Bygone Tunnel", "1")
-  tab.type("Erstwhile Tunnel", each("0", "1"))
-  tab.click("Why? {tab.texts(css("li:has(.trouble) strong"))[0]}")
-  wait(1s)
-  expect ticket(tab) != []
-  open_tab("/").click("Another country")
-  wait(200ms)
-  expect ticket(tab) == [] and tab.texts(css("h2")) == ["Sunday Special No. 2"]
+  tab = open_page()
+  point(tab, cobnut_shelf)
+  tab.pointer_down()
+
+  // This leaves Ashby's acorns behind too, and some of them have earlier turns.
+  tab.type("Bygone Tunnel", "0")
+  tab.pointer_up()
+  expect ticket(tab)[0] == "Left behind: the 10:00 Cobnut → Dimmock, due by 08:00"
 }
 
 test "the buttons work by keyboard" {

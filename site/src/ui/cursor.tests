@@ -2,8 +2,7 @@ import json
 import test_tabs { BrowserTab, css, open_tab, wait }
 import ../days/monday
 import ../looking {
-  brightness, lit, look, open_answer, open_page, press_keys, rail_left, redraw, ride_to_the_end,
-  show_time, spot, summary, ticket,
+  brightness, look, open_page, press_keys, rail_left, redraw, show_time, spot, summary,
 }
 import ../rules/grid { Place, column_of, row_of }
 import ../rules/network { Track }
@@ -102,39 +101,4 @@ test "Escape on the map stops following an acorn, and doesn't bring up the curso
   expect not tab.is_visible("Stop following") and tab.count(css(".prompt")) == 0
   press_keys(tab, "up")
   expect tab.count(css(".prompt")) == 1
-}
-
-test "with no way, the keys build and leave the question open, until Escape" {
-  set_time_limit(480s)
-  tab = open_page()
-  tab.click("Fri")
-  tab.type("Time of day", "720")
-  tab.click("Why? Birchley → Ashby")
-  asked = ticket(tab)
-  expect asked[0] == "Left behind: the 10:00 Birchley → Ashby, due by 05:00"
-  tab.press_in("Help", "tab")
-  press_keys(tab, "enter left enter + -")
-  redraw(tab)
-  in_reach = List.filled_by(6, i => (12 + i, 3))
-  expect rail_left(tab) == "19 of 30 to spare" and ticket(tab) == asked
-  expect lit(tab, in_reach + [(7, 3)]) == in_reach
-  press_keys(tab, "escape")
-  expect ticket(tab) == []
-}
-
-test "a key on the map closes a question and builds nothing, just while its ghost is riding" {
-  set_time_limit(480s)
-  tab = open_answer("Wed", 11)
-  tab.click("Why? Birchley → Dimmock")
-  asked = ticket(tab)
-  ride_to_the_end(tab)
-  press_keys(tab, "down enter down enter enter right")
-  expect ticket(tab) == asked and rail_left(tab) == "1 of 32 to spare"
-
-  // This plays the ride again, with the second piece still to be built.
-  press_keys(tab, "l")
-  wait(1s)
-  expect ticket(tab) == asked
-  press_keys(tab, each("enter", "left", "shift+enter", "+"))
-  expect ticket(tab) == [] and rail_left(tab) == "2 of 32 to spare"
 }

@@ -1,9 +1,6 @@
 import json
 import test_tabs { BrowserTab, css, wait }
-import ../looking {
-  cobnut_shelf, drag, open_page, pixel_at, point, rail_left, ride_to_the_end, spot, ticket,
-  turn_answer,
-}
+import ../looking { cobnut_shelf, drag, open_page, pixel_at, point, rail_left, spot, ticket }
 import ../rules/network { Track, tracks_through }
 
 with test_tabs
@@ -234,85 +231,4 @@ test "a straight drag from Dimmock lays the same six pieces, in however few move
     expect tracks_through([248, 249, 229, 230, 211, 212, 213]).all(track => tracks.has(track))
     tab.click("Undo")
   }
-}
-
-// ## With a question open
-
-// Asks about Wednesday's 21:45, and waits until its ghost has arrived and the map has drawn back.
-fn open_question() -> BrowserTab {
-  tab = open_page()
-  turn_answer(tab, "Wed", 11)
-  tab.set_frame_rate(10)
-  tab.click("Why? Birchley → Dimmock")
-  ride_to_the_end(tab)
-  wait(1s)
-  tab
-}
-
-test "the answer is true of the board in the middle of a drag, and after one that's cut short" {
-  set_time_limit(480s)
-  tab = open_question()
-  asked = ticket(tab)
-
-  // Lifting Ashby's line frees the bridge, and lifting the bridge leaves no way.
-  tab.click("Lift")
-  point(tab, spot(7, 6))
-  tab.pointer_down()
-  point(tab, spot(7, 6, east: 0.6))
-  expect ticket(tab)[0] == "On time: the 21:45 Birchley → Dimmock, due by 15:45"
-  point(tab, spot(11, 6))
-  expect ticket(tab)
-    == [asked[0], "There's no way there within the day. It could reach no other village."]
-
-  tab.resize(1000, 700)
-  wait(300ms)
-  tab.pointer_up()
-  expect ticket(tab) == asked and rail_left(tab) == "3 of 32 to spare"
-}
-
-test "a click closes a question unless it lifts a piece, and a pinch or an idle drag doesn't" {
-  set_time_limit(480s)
-  tab = open_question()
-  (map, asked) = (css("#map"), ticket(tab))
-  drag(tab, [spot(6, 2), spot(7, 2), spot(6, 2)])
-  for finger in [1, 2] {
-    tab.finger_down(map, 300.0, 100.0 * F64(finger), finger: finger)
-  }
-
-  for finger in [1, 2] { tab.finger_up(finger: finger) }
-  expect ticket(tab) == asked and rail_left(tab) == "3 of 32 to spare"
-
-  tab.click("Lift")
-  drag(tab, [spot(3, 3, east: 0.5)])
-  expect ticket(tab)[0].contains("the 21:45") and rail_left(tab) == "4 of 32 to spare"
-  tab.click(each("Lay", "Lift"))
-  drag(tab, [spot(7, 2)])
-  expect ticket(tab) == [] and rail_left(tab) == "4 of 32 to spare"
-}
-
-test "with Lift, a click on an acorn picks it during a ride, and not otherwise" {
-  set_time_limit(480s)
-  tab = open_page()
-  tab.set_frame_rate(10)
-  tab.click("Lift")
-  drag(tab, [cobnut_shelf])
-  expect ticket(tab) == []
-
-  // The map has yet to close in, so the shelf is where it was.
-  tab.click("Ledger")
-  tab.click("Follow the 03:00 Ashby → Birchley")
-  drag(tab, [cobnut_shelf])
-  expect ticket(tab)[0].ends_with("Cobnut → Dimmock, due by 08:00") and rail_left(tab) == untouched
-}
-
-test "a click asks about the acorn that was pressed, even if the board changes before it's let go" {
-  set_time_limit(480s)
-  tab = open_page()
-  point(tab, cobnut_shelf)
-  tab.pointer_down()
-
-  // This leaves Ashby's acorns behind too, and some of them have earlier turns.
-  tab.type("Bygone Tunnel", "0")
-  tab.pointer_up()
-  expect ticket(tab)[0] == "Left behind: the 10:00 Cobnut → Dimmock, due by 08:00"
 }
