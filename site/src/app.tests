@@ -5,8 +5,8 @@ import ./days/week { Weekday }
 import ./draw/colors
 import ./draw/traffic { Traffic }
 import ./looking {
-  brightness, drag, hue, look, look_at_chart, open_page, open_saved, point, redraw, save_of,
-  show_time, spot,
+  brightness, drag, hue, look, look_at_chart, open_page, open_saved, pixels_between, point, redraw,
+  save_of, show_time, spot,
 }
 import ./rules/network { Track }
 import ./rules/plan { Sketch }
@@ -246,19 +246,11 @@ test "the chart has a line for each ride, and a needle at the present" {
   expect brightness(look_at_chart(tab, 3.5, 7.5)) < 70  // Nothing has come so far yet.
 }
 
-fn pixels_from_fernhill_to_exit(tab: test_tabs.BrowserTab) -> F64 {
-  (west, east) = (
-    tab.bounding_box(css(".sign", text: "Fernhill")),
-    tab.bounding_box(css(".sign", text: "Bygone Out")),
-  )
-  east.x + east.width / 2.0 - west.x - west.width / 2.0
-}
-
 test "clicking an acorn follows it, and the clock runs back while it's in the tunnel" {
   set_time_limit(480s)
   tab = open_page()
   tab.type("Time of day", "{9 * 60 + 15}")
-  from_afar = pixels_from_fernhill_to_exit(tab)
+  from_afar = pixels_between(tab, "Fernhill", "Bygone Out")
   drag(tab, [spot(14, 2, south: -0.1)])
   expect tab.texts(css("article li")) == [
     "09:00 Sent from Elmstead",
@@ -274,7 +266,7 @@ test "clicking an acorn follows it, and the clock runs back while it's in the tu
   expect tab.texts(css("#clock")) == ["06:15"] and tab.is_visible("Stop following")
 
   // The map has closed in, and the chart picks out this one ride.
-  expect (pixels_from_fernhill_to_exit(tab) / from_afar - 1.6).abs() < 0.05
+  expect (pixels_between(tab, "Fernhill", "Bygone Out") / from_afar - 1.6).abs() < 0.05
   tab.click("Pause")
   tab.set_frame_rate(60)
   wait(100ms)

@@ -127,9 +127,11 @@ pub fn is_paused_at(tab: BrowserTab, time: Str) -> Bool {
 
 // ## Measuring the window
 
-pub fn pixels_between_villages(tab: BrowserTab) -> F64 {
-  tab.bounding_box(css(".sign", text: "Dimmock")).x
-    - tab.bounding_box(css(".sign", text: "Birchley")).x
+// How far east of one sign's middle another's is, which tells how far the map has zoomed in.
+pub fn pixels_between(tab: BrowserTab, western: Str, eastern: Str) -> F64 {
+  (west, east) =
+    (tab.bounding_box(css(".sign", text: western)), tab.bounding_box(css(".sign", text: eastern)))
+  east.x + east.width / 2.0 - west.x - west.width / 2.0
 }
 
 pub fn window_of(width: Int, height: Int) -> BoundingBox {

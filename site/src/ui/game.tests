@@ -279,6 +279,37 @@ test "an answer that was only shown takes none of the ten places, however it's l
   expect not can_be_had_back(tab, solved_monday)
 }
 
+test "Saturday leads on to Sunday, whose shown answer isn't kept after a look at another country" {
+  set_time_limit(480s)
+  tab = open_tab("/")
+  tab.click("Sat")
+  tab.click("Show an answer")
+  tab.click("Next day")
+  unsolved: List<Text> = ["Sunday Special No. 1", "12 of 60 on time"]
+  expect tab.texts(css("h2, #on-time")) == unsolved
+  tab.click("Show an answer")
+  expect tab.texts(css("#on-time")) == ["60 of 60 on time"] and not tab.is_visible("Next day")
+
+  for button in ["Another country", "Previous country", "Start over"] { tab.click(button) }
+  tab.reload()
+  expect tab.texts(css("h2, #on-time")) == unsolved and tab.is_disabled("Undo")
+}
+
+test "an answer in a save that doesn't say it was only shown is kept as the player's own" {
+  set_time_limit(480s)
+  tab = open_tab("/")
+  tab.click("Show an answer")
+  var older = json.parse(tab.stored(:local, "progress") else panic("an answer is saved")).tree()
+  expect older.remove_at(["work", "monday", "is_shown_answer"]) is not none
+  tab.close()
+
+  reopened = open_saved(older.json())
+  reopened.click("Start over")
+  reopened.reload()
+  reopened.click("Undo")
+  expect summary(reopened) == solved_monday
+}
+
 // ## Two tabs
 
 test "two tabs on one day show one board, and neither can undo the other's work" {

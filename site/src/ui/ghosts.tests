@@ -2,7 +2,7 @@
 import test_tabs { becomes_true, css, wait }
 import ../looking {
   cobnut_shelf, drag, is_clash_red, is_pale_blue, is_ringed, lit, look, look_at_chart, open_page,
-  pixels_between_villages, redraw, ride_to_the_end, settle, spot, ticket, turn_answer,
+  pixels_between, redraw, ride_to_the_end, settle, spot, ticket, turn_answer,
 }
 
 with test_tabs
@@ -37,10 +37,10 @@ test "the map closes in on a ghost, and the clock runs back while it's in the tu
   tab = open_page()
   turn_answer(tab, "Wed", 10)
   tab.set_frame_rate(10)
-  from_afar = pixels_between_villages(tab)
+  from_afar = pixels_between(tab, "Birchley", "Dimmock")
   tab.click("Why? Birchley → Dimmock")
   expect becomes_true(10s, () => tab.texts(css("#clock")) == ["18:45"])
-  expect (pixels_between_villages(tab) / from_afar - 1.6).abs() < 0.05
+  expect (pixels_between(tab, "Birchley", "Dimmock") / from_afar - 1.6).abs() < 0.05
   expect becomes_true(5s, () => tab.count(css("li.ahead")) == 1)
   expect tab.texts(css("#clock")) == ["09:00"]
 }

@@ -1,11 +1,23 @@
 import json
 import test_tabs { BrowserTab, css, wait }
-import ../looking { cobnut_shelf, drag, open_page, pixel_at, point, rail_left, spot, ticket }
+import ../looking {
+  cobnut_shelf, drag, open_page, pixel_at, pixels_between, point, rail_left, spot, summary, ticket,
+}
 import ../rules/network { Track, tracks_through }
 
 with test_tabs
 
 const untouched = "27 of 72 to spare"
+
+// A finger is on a phone, and a mouse is in a large window.
+fn open_for(is_finger: Bool) -> BrowserTab {
+  tab = open_page()
+  tab.resize(if is_finger { 390 } else { 1280 }, 800)
+  tab.set_frame_rate(10)
+  tab.click("Pause")
+  wait(200ms)
+  tab
+}
 
 // Follows an acorn until the map has closed in on it.
 fn close_in(tab: BrowserTab) {
@@ -114,17 +126,75 @@ test "the map stays still under a drag that shortens or lengthens the page, even
   }
 }
 
-// ## A press that slips
+// ## The rail, Shift, Escape and the wheel
 
-// A finger is on a phone, and a mouse is in a large window.
-fn open_for(is_finger: Bool) -> BrowserTab {
-  tab = open_page()
-  tab.resize(if is_finger { 390 } else { 1280 }, 800)
-  tab.set_frame_rate(10)
-  tab.click("Pause")
-  wait(200ms)
-  tab
+test "a drag says that it's out of rail just when it wanted more than there was" {
+  set_time_limit(480s)
+  tab = open_for(false)
+  tab.click("Wed")
+  tab.click("Show an answer")
+  warning = "You're out of rail. Lift some to lay more."
+  var boards = List<Text?>()
+  for (column, is_short) in [(7, false), (8, true)] {
+    expect rail_left(tab) == "3 of 32 to spare"
+    drag(tab, [spot(4, 2), spot(column, 2)])
+    expect rail_left(tab) == "0 of 32 to spare" and tab.is_visible(warning) == is_short
+    boards.push(tab.stored(:local, "progress"))
+    tab.click("Undo")
+  }
+
+  expect boards[0] == boards[1] and rail_left(tab) == "3 of 32 to spare"
 }
+
+// A page test can't drag with the right button, so test/right_button.py does.
+test "Shift lifts while Lay stays chosen, and a click with it or the right button asks nothing" {
+  set_time_limit(480s)
+  tab = open_for(false)
+  tab.key_down("shift")
+  drag(tab, [spot(6, 5, east: 0.3), spot(9, 5, east: -0.3)])
+  tab.key_up("shift")
+  expect summary(tab) == ["30 of 72 to spare", "−4 h", "18 of 64 on time"]
+  expect tab.attribute("Lay", "aria-pressed") == "true"
+  tab.click("Undo")
+
+  tab.key_down("shift")
+  drag(tab, [cobnut_shelf])
+  tab.key_up("shift")
+  expect ticket(tab) == [] and rail_left(tab) == untouched
+  tab.right_click(css("#map"))
+  expect ticket(tab) == [] and rail_left(tab) == untouched
+
+  // A plain click there does ask.
+  drag(tab, [cobnut_shelf])
+  expect ticket(tab) != []
+}
+
+test "Escape doesn't give up a drag, which is still one step of Undo" {
+  set_time_limit(480s)
+  tab = open_for(false)
+  point(tab, spot(8, 2))
+  tab.pointer_down()
+  point(tab, spot(13, 2))
+  tab.press("escape")
+  tab.pointer_up()
+  expect rail_left(tab) == "22 of 72 to spare"
+  tab.click("Undo")
+  expect rail_left(tab) == untouched and tab.is_disabled("Undo")
+}
+
+test "the wheel zooms in as far as four times, and back out to just where it began" {
+  set_time_limit(480s)
+  tab = open_for(false)
+  signs = tab.bounding_boxes(css(".sign"))
+  from_afar = pixels_between(tab, "Cobnut", "Elmstead")
+  for _ in 0..12 { tab.scroll_by(css("#map"), 0.0, -400.0) }
+  expect (pixels_between(tab, "Cobnut", "Elmstead") / from_afar - 4.0).abs() < 0.001
+  for _ in 0..12 { tab.scroll_by(css("#map"), 0.0, 400.0) }
+  expect tab.bounding_boxes(css(".sign")) == signs
+  expect rail_left(tab) == untouched and tab.is_disabled("Undo")
+}
+
+// ## A press that slips
 
 // Presses on a pixel of the map, moves by `slip`, and lets go.
 fn press_and_slip(tab: BrowserTab, is_finger: Bool, pixel: Vec2, slip: Vec2) {

@@ -3,8 +3,8 @@ import test_tabs { BrowserTab, becomes_true, css, open_tab, wait }
 import ../looking {
   cobnut_shelf, drag, expect_wrong_in_view, follow_on_tuesday, is_all_inked, is_clash_red,
   is_pale_blue, is_paused_at, is_ringed, is_within, lines_in_view, lit, look, look_at_chart,
-  open_answer, open_page, pixels_between_villages, point, press_keys, rail_left, redraw,
-  ride_to_the_end, settle, spot, ticket, turn_answer, window_of,
+  open_answer, open_page, pixels_between, point, press_keys, rail_left, redraw, ride_to_the_end,
+  settle, spot, ticket, turn_answer, window_of,
 }
 
 with test_tabs
@@ -120,18 +120,18 @@ test "Undo skips to the end of a ghost's ride, and a drag during one only closes
   tab = open_page()
   turn_answer(tab, "Mon", 9)
   tab.set_frame_rate(10)
-  from_afar = pixels_between_villages(tab)
+  from_afar = pixels_between(tab, "Birchley", "Dimmock")
   drag(tab, [spot(11, 1), spot(12, 1)])
   expect rail_left(tab) == "15 of 72 to spare"
   tab.click("Why? Ashby → Birchley")
   expect becomes_true(10s, () => tab.texts(css("#clock")) == ["17:45"])
-  expect pixels_between_villages(tab) > from_afar * 1.5 and not is_all_inked(tab)
+  expect pixels_between(tab, "Birchley", "Dimmock") > from_afar * 1.5 and not is_all_inked(tab)
 
   tab.click("Undo")
   wait(1s)
   expect ticket(tab)[0] == "Left behind: the 17:30 Ashby → Birchley, due by 22:30"
   expect rail_left(tab) == "16 of 72 to spare" and is_paused_at(tab, "17:45") and is_all_inked(tab)
-  expect pixels_between_villages(tab) == from_afar
+  expect pixels_between(tab, "Birchley", "Dimmock") == from_afar
 
   tab.click("Play")
   wait(3s)
