@@ -6,7 +6,7 @@ import ../rules/network { Hours }
 import ../rules/plan { Plan, Sketch }
 import ../rules/verdict
 import ./clock
-import ./progress { Work }
+import ./progress { Judgment, Work }
 
 // A board was made on this visit to the day, or is the one that the visit opened with, or is one of
 // the earlier ones that were saved with that.
@@ -116,14 +116,8 @@ pub fn go_forward() {
 
 fn save(replaced: Sketch? = none) {
   drop_preview()
-  work = Work {
-    sketch: @plan.sketch(),
-    is_solved: @is_solved,
-    seed: @seed,
-    is_shown_answer: @built.is_shown_answer,
-  }
-
-  progress.save(@today, work, replaced)
+  judged = Judgment { sketch: @plan.sketch(), seed: @seed, is_solved: @is_solved }
+  progress.save(@today, judged, @built.is_shown_answer, replaced)
 }
 
 // Another tab may work on the same day. Without this, the next change here would erase its work.

@@ -7,9 +7,10 @@ import ../rules/plan { Sketch }
 
 const max_earlier_boards = 10
 
-// The saved `is_solved` isn't believed, but earlier versions of the page need it. `earlier_boards`
-// were replaced all at once, and are what Undo has when the day is opened again, oldest first.
-// `is_shown_answer` says that the board came from Show an answer, and not from the player.
+// What's saved of one day, or of one of Sunday's countries. `is_solved` is written only because
+// earlier versions of the page need it, and this one goes by its own `judgments`. `earlier_boards`
+// are those that were kept for Undo on a later visit, oldest first. `is_shown_answer` says that the
+// board came from Show an answer, and not from the player.
 pub data Work {
   sketch: Sketch,
   is_solved: Bool,
@@ -137,46 +138,52 @@ pub fn earlier_boards(day: Weekday) -> List<Sketch> {
   @saved.value.work.get(day.name)?.earlier_boards else []
 }
 
-// Each day's work as this page last booked it.
-var judged = Map<Text, Work>()
-
-pub fn is_solved(day: Weekday) -> Bool { @judged.get(day.name)?.is_solved == true }
-
 pub fn open_day(day: Weekday) { @saved.change(it => it.today = day) }
 
-// `replaced` is a board to add to the day's earlier ones. So is any that another tab has saved
-// without this one hearing of it.
-pub fn save(day: Weekday, work: Work, replaced: Sketch?) {
-  @judged[day.name] = copy work
-  known = copy @saved.value.work_on(day, work.seed)?.sketch
+// `board_to_keep` joins the day's earlier boards. So does any that another tab has saved without
+// this one hearing of it, which would otherwise be written over.
+pub fn save(day: Weekday, judged: Judgment, is_shown_answer: Bool, board_to_keep: Sketch?) {
+  @judgments[day.name] = copy judged
+  (sketch, seed) = (judged.sketch, judged.seed)
+  last_heard_of = copy @saved.value.work_on(day, seed)?.sketch
   @saved.change(it => {
-    var kept = copy work
-    if it.work_on(day, work.seed) is some(before) {
-      kept.earlier_boards = copy before.earlier_boards
-      if before.sketch != known { kept.remember(before.sketch) }
+    var work = Work { sketch, is_solved: judged.is_solved, seed, is_shown_answer }
+    if it.work_on(day, seed) is some(before) {
+      work.earlier_boards = copy before.earlier_boards
+      if before.sketch != last_heard_of { work.remember(before.sketch) }
     }
 
-    if replaced is some(board) { kept.remember(board) }
-    it.put(day, kept)
+    if board_to_keep is some(board) { work.remember(board) }
+    it.put(day, work)
   })
 }
+
+// ## The days' ticks
+
+// A board that this page has booked, and whether that solved the puzzle with this seed.
+pub data Judgment { sketch: Sketch, seed: u32, is_solved: Bool }
+
+fn Judgment.is_about(self, work: Work) -> Bool { @sketch == work.sketch and @seed == work.seed }
+
+// Each day's latest, under its name.
+var judgments = Map<Text, Judgment>()
+
+pub fn is_solved(day: Weekday) -> Bool { @judgments.get(day.name)?.is_solved == true }
 
 // The work may be damaged, or from a page with other rules, so a tick has to be earned again.
 task judge_saved_work {
   restart on @saved.value
 
-  @judged.retain((name, work) => is_same_board(work, @saved.value.work.get(name) else return false))
+  @judgments.retain(
+    (name, judged) => judged.is_about(@saved.value.work.get(name) else return false)
+  )
   for day in Weekday.all {
     // Booking a day takes a moment, so the page gets a turn before each.
     await sleep(0ms)
-    if @judged.has(day.name) { continue }
-    work = @saved.value.work.get(day.name) else continue
+    if @judgments.has(day.name) { continue }
+    work = work_for(day) else continue
     puzzle = week.puzzle_for(day, work.seed)
-    refused = puzzle.book(puzzle.start.rebuilt(work.sketch)).refused
-    @judged[day.name] = Work { ..work, is_solved: refused.is_empty() }
+    is_solved = puzzle.book(puzzle.start.rebuilt(work.sketch)).refused.is_empty()
+    @judgments[day.name] = Judgment { sketch: work.sketch, seed: work.seed, is_solved }
   }
-}
-
-fn is_same_board(one: Work, other: Work) -> Bool {
-  one.sketch == other.sketch and one.seed == other.seed
 }
