@@ -8,7 +8,7 @@ with test_tabs
 
 type Setting = Int where 0 <= it <= 8
 
-type Move =
+type Control =
   | wind(is_second: Bool, hours: Setting)
   | answer
   | start_over
@@ -60,7 +60,9 @@ fn Boards.reopen(edit self) {
   @opened = @shown
 }
 
-test "dials, undo, redo, reloads and changes of day agree with a plain model" (moves: [Move; 8]) {
+test "dials, undo, redo, reloads and changes of day agree with a plain model" (
+  moves: [Control; 8],
+) {
   set_time_limit(480s)
   (days, dials) = ([Weekday.thursday, :friday], ["Bygone Tunnel", "Erstwhile Tunnel"])
   puzzles = days.map(day => week.puzzle_for(day))

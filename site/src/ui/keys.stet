@@ -27,7 +27,7 @@ pub fn press(event: KeyEvent) {
     :earlier => clock.scrub_to(clock.now.time.ceil() - 1.0)
     :later => clock.scrub_to(clock.now.time.floor() + 1.0)
     :stop_following => clock.stop_following()
-    :undo => game.go_back()
-    :redo => game.go_forward()
+    :undo => game.make(:undo)
+    :redo => game.make(:redo)
   }
 }

@@ -84,7 +84,7 @@ fn tap(parcel: Parcel) {
 }
 
 pub fn finish(line: Stroke) {
-  game.build(line.after)
+  game.make(:build(line.after))
   if line.is_out_of_rail {
     toasts.show("You're out of rail. Lift some to lay more.", kind: :warning)
   }

@@ -128,15 +128,7 @@ pub fn last_day() -> Weekday { @saved.value.today }
 
 pub fn work_for(day: Weekday) -> Work? { @saved.value.work.get(day.name) }
 
-pub fn sketch_for(day: Weekday) -> Sketch? { @saved.value.work.get(day.name)?.sketch }
-
 pub fn sunday_work(seed: u32) -> Work? { @saved.value.sunday(seed) }
-
-pub fn seed_for(day: Weekday) -> u32 { @saved.value.work.get(day.name)?.seed else 0 }
-
-pub fn earlier_boards(day: Weekday) -> List<Sketch> {
-  @saved.value.work.get(day.name)?.earlier_boards else []
-}
 
 pub fn open_day(day: Weekday) { @saved.change(it => it.today = day) }
 

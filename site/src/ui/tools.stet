@@ -20,16 +20,16 @@ pub view Tools() {
       </button>
     </div>
     <div class="end">
-      <IconButton label="Undo" disabled={not game.history.can_undo()} on.click={game.go_back()}>
+      <IconButton label="Undo" disabled={not game.can_undo} on.click={game.make(:undo)}>
         <Icon name={icons.undo_2}/>
       </IconButton>
-      <IconButton label="Redo" disabled={not game.history.can_redo()} on.click={game.go_forward()}>
+      <IconButton label="Redo" disabled={not game.can_redo} on.click={game.make(:redo)}>
         <Icon name={icons.redo_2}/>
       </IconButton>
-      <IconButton label="Start over" on.click={game.start_over()}>
+      <IconButton label="Start over" on.click={game.make(:start_over)}>
         <Icon name={icons.trash_2}/>
       </IconButton>
-      <IconButton label="Show an answer" on.click={game.show_answer()}>
+      <IconButton label="Show an answer" on.click={game.make(:show_answer)}>
         <Icon name={icons.lightbulb}/>
       </IconButton>
     </div>
