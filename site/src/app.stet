@@ -3,6 +3,7 @@
 import page
 import widgets/toasts
 import widgets/tooltips
+import ./ui/building
 import ./ui/camera
 import ./ui/clock
 import ./ui/game
@@ -10,7 +11,6 @@ import ./ui/header { Header }
 import ./ui/keys
 import ./ui/map { MapView }
 import ./ui/panel { Panel }
-import ./ui/pointer
 import ./ui/ticket { QuestionTicket, Ticket }
 import ./ui/timeline { Timeline }
 
@@ -20,9 +20,9 @@ view Page() {
   // The cards grow and shrink as track is drawn. If the page did too, it could scroll or lose its
   // scrollbar, and the map would move under the pointer.
   task hold_height_during_drag {
-    restart on pointer.is_drawing
+    restart on building.is_dragging
 
-    @held_height = if pointer.is_drawing { page.rect(".side")?.height } else { none }
+    @held_height = if building.is_dragging { page.rect(".side")?.height } else { none }
   }
 
   <main class="dark" on.keydown={keys.press(event)}>

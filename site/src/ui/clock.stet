@@ -3,9 +3,9 @@ import ../rules/day { ticks_per_hour }
 import ../rules/inquiry { inquire }
 import ../rules/playback { Heading, Playback }
 import ../rules/timetable { Booking, Parcel }
+import ./building
 import ./camera
 import ./game
-import ./pointer
 
 // The page opens at an hour when the lines are busy.
 const opening_tick = 9 * ticks_per_hour
@@ -57,6 +57,6 @@ task keep_time {
     @now.advance(seconds)
 
     // Land that slid under the pointer would be taken for a drag.
-    if not pointer.is_drawing { camera.advance(F32(seconds)) }
+    if not building.is_dragging { camera.advance(F32(seconds)) }
   }
 }

@@ -1,15 +1,15 @@
-// Builds on the map from the keyboard. Enter marks where a stroke begins, the arrows stretch it,
+// Builds on the map from the keyboard. Enter marks where a line begins, the arrows stretch it,
 // and Enter builds it.
 import extra/gestures
 import widgets/shortcuts { Command }
 import ../draw/layout { center_of }
 import ../draw/lights
 import ../rules/grid { Place, column_of, row_of }
+import ./building
 import ./camera
 import ./clock
 import ./game
-import ./pointer
-import ./stroke { Stroke, Tool }
+import ./stroke { Tool }
 
 pub type Action = step(east: Int, south: Int) | mark | mark_to_lift | cancel
 
@@ -23,11 +23,7 @@ pub const commands: List<Command<Action>> = [
   Command { id: :cancel, label: "Give up the line", keys: "escape" },
 ]
 
-// Where a stroke began, and what it does.
-data Anchor { place: Place, tool: Tool }
-
 var listener = shortcuts.Listener()
-var anchor: Anchor? = none
 
 // This is none until the cursor has been moved, so that it begins at the first village.
 var moved_to: Place? = none
@@ -39,7 +35,7 @@ live place = @moved_to else game.settled.country.villages[0].place
 
 pub live markers = if @is_shown { lights.pegs(game.settled.country, @place) } else { [] }
 
-pub live prompt = match @anchor?.tool {
+pub live prompt = match building.line_tool {
   none =>
     "The arrows move the ring, and + and − zoom. Enter begins a line, and Shift+Enter one to lift."
   some(tool) => "Move to the other end. Enter {tool.name}s the line, and Escape gives it up."
@@ -52,7 +48,7 @@ pub fn show() {
 
 pub fn hide() {
   @is_shown = false
-  abandon_stroke()
+  building.give_up_line()
 }
 
 pub fn press(event: KeyEvent) {
@@ -73,45 +69,25 @@ pub fn press(event: KeyEvent) {
 fn end_ride() {
   if not clock.now.is_riding() { return }
   clock.stop_following()
-  abandon_stroke()
+  building.give_up_line()
 }
 
 fn run(chosen: Action, event: KeyEvent) {
   match chosen {
     :step(east, south) => {
       @moved_to = grid.place_at(column_of(@place) + east, row_of(@place) + south) else @place
-      if stretched() is some(line) { game.preview(line.after) }
+      building.preview_line(@place)
     }
-    :mark => mark(pointer.tool, event)
+    :mark => mark(building.tool, event)
     :mark_to_lift => mark(:lift, event)
     :cancel => {
-      abandon_stroke()
+      building.give_up_line()
       clock.close_question()
     }
   }
 }
 
+// A key that's held down marks only once.
 fn mark(tool: Tool, event: KeyEvent) {
-  if event.repeat { return }
-  if stretched() is some(line) {
-    @anchor = none
-    pointer.finish(line)
-  } else {
-    @anchor = Anchor { place: @place, tool }
-  }
-}
-
-fn stretched() -> Stroke? {
-  @anchor.map(begun => Stroke.between(begun.tool, game.settled, begun.place, @place))
-}
-
-fn abandon_stroke() {
-  if @anchor.take() is not none { game.drop_preview() }
-}
-
-// Undo or another tab can change the board in the middle of a stroke.
-task end_stale_stroke {
-  restart on game.puzzle, game.settled
-
-  abandon_stroke()
+  if not event.repeat { building.mark_line(tool, @place) }
 }

@@ -71,6 +71,16 @@ test "a line that's given up, left, or overtaken by an undo builds nothing" {
   expect rail_left(tab) == "27 of 72 to spare"
 }
 
+test "a line outlasts a change in the map's size, though a drag doesn't" {
+  set_time_limit(480s)
+  tab = open_page()
+  press_keys(tab, "up*2 right*6 enter right*5")
+  tab.resize(1000, 700)
+  wait(100ms)
+  press_keys(tab, "enter")
+  expect rail_left(tab) == "22 of 72 to spare" and tab.is_enabled("Undo")
+}
+
 test "the keys zoom the map, which keeps the cursor's ring in view" {
   set_time_limit(480s)
   tab = open_page()

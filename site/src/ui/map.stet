@@ -7,6 +7,7 @@ import ../draw/layout { center_of }
 import ../draw/lights { Glow }
 import ../draw/scene { Cue, Scene }
 import ../draw/traffic { Pick }
+import ./building
 import ./camera
 import ./clock
 import ./cursor
@@ -33,7 +34,7 @@ fn fit_to(canvas: HTMLCanvasElement) {
   size = device.size_of(canvas)
   if size == camera.viewport.size { return }
   camera.resize(size)
-  pointer.abandon_stroke()
+  building.give_up_drag()
 }
 
 // The map may have changed size since the last frame, which mustn't end a drag that begins now.

@@ -1,27 +1,19 @@
 // What the mouse and fingers do on the map. One draws, and two, or the wheel, move the view.
 import shading { Vec2, vec2 }
 import extra/gestures
-import widgets/toasts
 import ../rules/timetable { Parcel }
+import ./building
 import ./camera
 import ./clock
 import ./game
-import ./stroke { Stroke, Tool }
-
-pub var tool = Tool.lay
 
 // Where the pointer is in the country, while it's over the map.
 pub var hover: Vec2? = none
 
 var pointers = gestures.Pointers.new()
-var drawing: Stroke? = none
-var drawing_pointer = 0
-pub live is_drawing = @drawing is not none
 
 // The acorn that was pressed on, which may have rolled on by the time it's let go.
 var pressed: Parcel? = none
-
-pub fn choose(chosen: Tool) { @tool = chosen }
 
 fn point_of(event: PointerEvent) -> Vec2 {
   camera.viewport.point_at(vec2(F32(event.x), F32(event.y)))
@@ -36,27 +28,25 @@ fn parcel_under(at: Vec2) -> Parcel? {
 
 pub fn press(event: PointerEvent) {
   @pointers.press(event)
-  abandon_stroke()
+  building.give_up_drag()
   if @pointers.count() > 1 { return }
   @pressed = parcel_under(point_of(event))
 
   // The view is about to draw back, so this is no time to begin a stroke.
   if clock.now.is_riding() { return clock.stop_following() }
-  is_lifting = @tool == :lift or event.shift or event.button == 2
+  is_lifting = building.tool == :lift or event.shift or event.button == 2
   if is_lifting { @pressed = none }
-  @drawing = Stroke(if is_lifting { :lift } else { :lay }, game.plan, point_of(event))
-  @drawing_pointer = event.id
+  building.begin_drag(event.id, if is_lifting { :lift } else { :lay }, point_of(event))
 }
 
 pub fn move(event: PointerEvent) {
   @hover = point_of(event)
-
-  if event.id == @drawing_pointer and edit @drawing is some(line) { line.move_to(point_of(event)) }
+  building.drag_to(event.id, point_of(event))
 
   // A pointer that isn't down, or whose press may still be a tap, shows nothing.
   motion = @pointers.move(event) else return
   if motion.pointer_count > 1 { camera.move(motion) }
-  if @drawing is some(line) { game.preview(line.after) }
+  building.preview_drag()
 }
 
 pub fn release(event: PointerEvent) {
@@ -64,49 +54,42 @@ pub fn release(event: PointerEvent) {
   _ = @pointers.move(event)
   is_tap = @pointers.lift(event)
   if @pointers.count() > 0 { return }
-  if is_tap and @pressed is some(acorn) {
-    abandon_stroke()
-    return tap(acorn)
+
+  if not is_tap {
+    end_drag(point_of(event))
+  } else if @pressed is some(parcel) {
+    tap_acorn(parcel)
+  } else {
+    tap_land()
   }
+}
 
-  var line = @drawing.take() else return
-  if is_tap { line.end_as_tap() } else { line.move_to(point_of(event), is_end: true) }
-
-  // With Lift, a click can take up a piece, and that's building.
-  if is_tap and line.after == line.before { clock.close_question() }
-  finish(line)
+fn end_drag(at: Vec2) {
+  var stroke = building.take_drag() else return
+  stroke.move_to(at, is_end: true)
+  building.finish(stroke)
 }
 
 // The board may have changed since the press, and the acorn fare differently or be gone.
-fn tap(parcel: Parcel) {
+fn tap_acorn(parcel: Parcel) {
+  building.give_up_drag()
   if game.timetable.refused.has(parcel) { return clock.ask_about(parcel) }
   clock.follow(game.timetable.bookings.first_where(one => one.parcel == parcel) else return)
 }
 
-pub fn finish(line: Stroke) {
-  game.make(:build(line.after))
-  if line.is_out_of_rail {
-    toasts.show("You're out of rail. Lift some to lay more.", kind: :warning)
-  }
+// With Lift, a tap can take up a piece, and that's building. Any other closes the question.
+fn tap_land() {
+  var stroke = building.take_drag() else return
+  stroke.end_as_tap()
+  if stroke.after == stroke.before { clock.close_question() }
+  building.finish(stroke)
 }
 
 pub fn cancel(event: PointerEvent) {
   @pointers.cancel(event)
-  abandon_stroke()
+  building.give_up_drag()
 }
 
 pub fn leave() { @hover = none }
 
 pub fn turn_wheel(event: PointerEvent) { camera.move(gestures.wheel(event, always_zooms: true)) }
-
-pub fn abandon_stroke() {
-  @drawing = none
-  game.drop_preview()
-}
-
-// The keyboard, another finger or another tab can change the board in the middle of a stroke.
-task end_stale_stroke {
-  restart on game.puzzle, game.settled
-
-  abandon_stroke()
-}

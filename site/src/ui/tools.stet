@@ -1,19 +1,19 @@
 // The buttons for building.
 import icons { Icon }
+import ./building
 import ./game
-import ./pointer
 
 pub view Tools() {
   <div class="row">
     <div class="segmented">
-      <button aria-pressed={pointer.tool == :lay} on.click={pointer.choose(:lay)}>
+      <button aria-pressed={building.tool == :lay} on.click={building.choose(:lay)}>
         <Icon name={icons.pencil}/>
         "Lay"
       </button>
       <button
-        aria-pressed={pointer.tool == :lift}
+        aria-pressed={building.tool == :lift}
         data-tip="Or drag with Shift or the right button"
-        on.click={pointer.choose(:lift)}
+        on.click={building.choose(:lift)}
       >
         <Icon name={icons.eraser}/>
         "Lift"
