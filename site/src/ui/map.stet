@@ -26,7 +26,7 @@ fn acorn_under(at: Vec2?) -> Pick? { game.traffic.pick(try at, F32(clock.now.tim
 
 fn pegs_under(at: Vec2?) -> List<Glow>? {
   country = game.plan.country
-  lights.pegs(country, try stroke.place_near(country, try at, 0.9))
+  lights.pegs(country, try stroke.starting_place(country, try at))
 }
 
 // In a narrow window the map can grow as a ticket goes, which would be taken for a drag.

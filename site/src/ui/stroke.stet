@@ -13,6 +13,19 @@ const longest_detour = 2
 
 const mesh_lines_per_place: F32 = 32
 
+// How near a place has to be for a drag to take it in. One has to be passed closely, or a straight
+// drag would zigzag. The places where it begins and ends needn't be.
+const starting_reach: F32 = 0.9
+const passing_reach: F32 = 0.42
+const ending_reach: F32 = 0.6
+
+// How near the middle of a piece has to be for a stroke to lift it.
+const lifting_reach: F32 = 0.65
+
+// A station or a portal is this far north of its yard, and stands for it within this reach.
+const site_offset: Vec2 = vec2(0, 0.6)
+const site_reach: F32 = 0.65
+
 // `before` is the plan as the stroke found it, and `after` is what the stroke has made of it so
 // far.
 pub type Stroke {
@@ -36,7 +49,7 @@ pub fn Stroke.new(tool: Tool, plan: Plan, pointer: Vec2) -> Stroke {
   claim result.tool == tool and identical(result.before, plan) and identical(result.after, plan)
 
   var stroke = Stroke { tool, start: pointer, pointer, before: plan, after: plan }
-  if place_near(plan.country, pointer, 0.9) is some(place) { stroke.places.push(place) }
+  if starting_place(plan.country, pointer) is some(place) { stroke.places.push(place) }
   stroke
 }
 
@@ -62,14 +75,14 @@ pub fn Stroke.between(tool: Tool, plan: Plan, from: Place, to: Place) -> Stroke 
   stroke
 }
 
-// The pointer is taken to have come straight from where it was. A place has to be passed closely to
-// be taken in, or a straight drag would zigzag. The place where the stroke ends needn't be.
+// The pointer is taken to have come straight from where it was.
 pub fn Stroke.move_to(edit self, pointer: Vec2, is_end: Bool = false) {
   claim @tool == old @tool and identical(@before, old @before)
 
-  if @tool == :lift { @lift_at(copy @start) }
-  for point in mesh_crossings(@pointer, pointer) { @pass(point, 0.42) }
-  if is_end { @pass(pointer, 0.6) }
+  // A press alone lifts nothing, and the mesh leaves its point out, so the first move takes it in.
+  if @tool == :lift and @pointer == @start { @lift_at(copy @start) }
+  for point in mesh_crossings(@pointer, pointer) { @pass(point, passing_reach) }
+  if is_end { @pass(pointer, ending_reach) }
   @pointer = pointer
 }
 
@@ -144,16 +157,22 @@ fn Stroke.lift_at(edit self, at: Vec2) {
   nearest = @before.tracks.min_by(
     track => distance_to(track, at) + F32(track.low + track.high) / 10_000
   ) else return
-  if distance_to(nearest, at) < 0.65 { @after.lift(nearest) }
+  if distance_to(nearest, at) < lifting_reach { @after.lift(nearest) }
 }
 
 fn distance_to(track: Track, at: Vec2) -> F32 {
   (center_of(track.low).mix(center_of(track.high), 0.5) - at).length()
 }
 
-// The open place that the pointer means. A station or a portal stands for the yard in front of it.
-pub fn place_near(country: Country, at: Vec2, reach: F32) -> Place? {
-  site = country.sites().first_where(site => (center_of(site) - vec2(0, 0.6) - at).length() < 0.65)
+// Where a drag that began at this point would lay track from. The map rings it under the pointer.
+pub fn starting_place(country: Country, at: Vec2) -> Place? {
+  place_near(country, at, starting_reach)
+}
+
+// The open place that the pointer means.
+fn place_near(country: Country, at: Vec2, reach: F32) -> Place? {
+  site =
+    country.sites().first_where(site => (center_of(site) - site_offset - at).length() < site_reach)
   if site is not none { return site }
 
   places: List<Place> = List.filled_by(place_count, place => Place(place))

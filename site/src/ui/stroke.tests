@@ -31,6 +31,14 @@ test "lifting takes just the track that's swept over" {
   expect lifted == tracks_through([106, 107, 108, 109])
 }
 
+test "a drag lifts the piece that its press only just reached, though it heads straight away" {
+  start = center_of(106).mix(center_of(107), 0.5) - vec2(0, 0.649)
+  var stroke = Stroke(:lift, monday.new().start, start)
+  stroke.move_to(start - vec2(0, 1))
+  lifted = stroke.before.tracks.filter(track => not stroke.after.tracks.has(track))
+  expect lifted == tracks_through([106, 107])
+}
+
 // ## Any path, at any pace
 
 // A point on the map or a little off it, in twentieths of a place.
