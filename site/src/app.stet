@@ -5,12 +5,12 @@ import widgets/toasts
 import widgets/tooltips
 import ./ui/building
 import ./ui/camera
-import ./ui/clock
 import ./ui/game
 import ./ui/header { Header }
 import ./ui/keys
 import ./ui/map { MapView }
 import ./ui/panel { Panel }
+import ./ui/question
 import ./ui/ticket { QuestionTicket, Ticket }
 import ./ui/timeline { Timeline }
 
@@ -33,7 +33,7 @@ view Page() {
       class="side"
       style.height={if @held_height is some(height) { "{height}px" } else { "auto" }}
     >
-      if clock.asked is some(inquiry) {
+      if question.answer is some(inquiry) {
         <QuestionTicket inquiry={inquiry}/>
       } else if camera.followed is some(trip) {
         <Ticket booking={game.timetable.bookings[trip]}/>

@@ -43,8 +43,8 @@ pub fn Scene.new(plan: Plan) -> Scene {
 }
 
 // What one frame is to show. `time` is in ticks, `markers` show what the pointer is over,
-// `chosen` is the trip whose selves are picked out, and `asked` is about a refused parcel.
-pub data Cue { viewport: Viewport, time: F32, markers: List<Glow>, chosen: Size?, asked: Inquiry? }
+// `chosen` is the trip whose selves are picked out, and `answer` is to the open question.
+pub data Cue { viewport: Viewport, time: F32, markers: List<Glow>, chosen: Size?, answer: Inquiry? }
 
 pub fn Scene.draw(self, canvas: HTMLCanvasElement, traffic: Traffic, cue: Cue) {
   (viewport, time) = (cue.viewport, cue.time)
@@ -55,7 +55,7 @@ pub fn Scene.draw(self, canvas: HTMLCanvasElement, traffic: Traffic, cue: Cue) {
   land = ground.survey(edit frame, @patches)
   lighting = lights.illuminate(edit frame, camera, sky, lights.lamps(traffic.network, acorns, sky))
   picked = acorns.filter(acorn => acorn.booking is some(trip) and cue.chosen == Size(trip))
-  ghost = cue.asked?.ghost()
+  ghost = cue.answer?.ghost()
   ghost_selves = ghost.map(one => ghosts.selves(one, traffic, time)) else []
   rings = lights.rings(traffic.passages, time) + lights.halos(picked + ghost_selves) + cue.markers
   overhead = threads.wishes(traffic.strays, time)
@@ -75,7 +75,7 @@ pub fn Scene.draw(self, canvas: HTMLCanvasElement, traffic: Traffic, cue: Cue) {
     lights.draw_rings(edit pass, rings)
     strands.draw(edit pass, overhead, shot.pixel_size)
     draw_acorns(edit pass, acorns, shot)
-    if cue.asked is some(inquiry) { lights.draw_gap(edit pass, inquiry) }
+    if cue.answer is some(inquiry) { lights.draw_gap(edit pass, inquiry) }
     if ghost is some(one) {
       crosses = ghosts.crosses(ghosts.clash_spots(one, traffic.railway), 0.15)
       strands.draw(edit pass, crosses, shot.pixel_size)

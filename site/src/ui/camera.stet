@@ -6,6 +6,7 @@ import ../draw/layout { Viewport }
 import ../draw/traffic { Trip }
 import ./clock
 import ./game
+import ./question
 
 // This is the view that the player has chosen, which is returned to after a tour.
 var chosen = Viewport {}
@@ -20,7 +21,7 @@ pub live followed = game.timetable.bookings.find_where(booking => booking == clo
 pub fn resize(size: Vec2) { @chosen.size = size }
 
 fn toured_trip() -> Trip? {
-  if clock.asked?.ghost() is some(ghost) { return ghosts.trip_of(ghost, game.traffic) }
+  if question.answer?.ghost() is some(ghost) { return ghosts.trip_of(ghost, game.traffic) }
   game.traffic.trips[try @followed]
 }
 

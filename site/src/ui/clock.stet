@@ -1,6 +1,5 @@
 // The clock that the picture follows.
 import ../rules/day { ticks_per_hour }
-import ../rules/inquiry { inquire }
 import ../rules/playback { Heading, Playback }
 import ../rules/timetable { Booking, Parcel }
 import ./building
@@ -12,13 +11,8 @@ const opening_tick = 9 * ticks_per_hour
 
 pub var now = Playback(opening_tick)
 
-// The answer is worked out for whatever board is on show. `question` keeps it from reading `now`,
-// which changes at every frame.
-live question = @now.question
-pub live asked = @question.map(parcel => inquire(game.timetable, parcel))
-
 // The booked parcel whose ride is on show, which may be the one that was asked about.
-pub live followed = if @asked?.ghost() is none { @now.tour?.booking } else { none }
+pub live followed = @now.tour?.booking
 
 pub fn play(heading: Heading) { @now.play(heading) }
 
@@ -28,22 +22,20 @@ pub fn toggle_speed() { @now.is_fast = not @now.is_fast }
 
 pub fn follow(booking: Booking) { @now.follow(booking) }
 
-pub fn ask_about(parcel: Parcel) {
-  @now.ask(parcel)
-  if @asked?.ride() is some(ride) { @now.set_off(ride) }
-}
-
-pub fn close_question() {
-  if @question is not none { stop_following() }
-}
-
 pub fn stop_following() { @now.stop_following() }
 
-// A parcel's ride may not be the same once the railway has changed.
+// question.stet plays its answers with these three.
+pub fn hold_question(parcel: Parcel) { @now.ask(parcel) }
+
+pub fn set_off(ride: Booking) { @now.set_off(ride) }
+
+pub fn skip_to_end(ride: Booking?) { @now.skip_to_end(ride) }
+
+// A parcel's ride may not be the same once the railway has changed. A question gets a new one.
 task end_stale_tour {
   restart on game.plan
 
-  if @asked is some(inquiry) { @now.skip_to_end(inquiry.ride()) } else { stop_following() }
+  if @now.question is none { stop_following() }
 }
 
 task keep_time {

@@ -9,6 +9,7 @@ import ./building
 import ./camera
 import ./clock
 import ./game
+import ./question
 import ./stroke { Tool }
 
 pub type Action = step(east: Int, south: Int) | mark | mark_to_lift | cancel
@@ -82,7 +83,7 @@ fn run(chosen: Action, event: KeyEvent) {
     :mark_to_lift => mark(:lift, event)
     :cancel => {
       building.give_up_line()
-      clock.close_question()
+      question.close()
     }
   }
 }

@@ -5,8 +5,8 @@ import ../draw/traffic { Traffic }
 import ../rules/network { Hours }
 import ../rules/plan { Plan, Sketch }
 import ../rules/verdict
-import ./clock
 import ./progress { Judgment, Work }
+import ./question
 
 // A board was made on this visit, or is the one that the visit opened with, or was kept by an
 // earlier visit.
@@ -65,7 +65,7 @@ fn Visit.resume(day: Weekday) -> Visit {
 
 // However a visit begins, nothing is left of the last one.
 fn begin(take next: Visit) {
-  clock.close_question()
+  question.close()
   (@visit, @draft) = (next, none)
 }
 
@@ -106,7 +106,7 @@ pub fn drop_preview() { @draft = none }
 pub type Move = build(Plan) | start_over | show_answer | undo | redo
 
 pub fn make(move: Move) {
-  if move is :start_over | :show_answer { clock.close_question() }
+  if move is :start_over | :show_answer { question.close() }
   board_to_keep = if keeps_board(move) { some(@settled.sketch()) } else { none }
   has_moved = match move {
     :build(changed) => step_to(changed)

@@ -6,6 +6,7 @@ import ../rules/day { clock_text, span_text }
 import ../rules/timetable { Booking, Parcel, is_passage }
 import ./clock
 import ./game
+import ./question
 
 // The times are in ticks. Booked parcels come first, so their ids are positions in the timetable.
 pub data Line {
@@ -70,7 +71,7 @@ pub view Ledger(on.close) {
   }
 
   fn ask(id: Int) {
-    clock.ask_about(game.timetable.refused[id - game.timetable.bookings.size])
+    question.ask(game.timetable.refused[id - game.timetable.bookings.size])
     on.close()
   }
 

@@ -14,6 +14,7 @@ import ./cursor
 import ./device
 import ./game
 import ./pointer
+import ./question
 import ./stroke
 
 var screen: HTMLCanvasElement? = none
@@ -58,7 +59,7 @@ task draw {
       time: F32(clock.now.time),
       markers: @markers,
       chosen: camera.followed else @hovered_trip,
-      asked: clock.asked,
+      answer: question.answer,
     })
   }
 }

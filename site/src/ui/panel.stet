@@ -5,8 +5,8 @@ import ../draw/colors
 import ../rules/day { clock_text, span_text }
 import ../rules/puzzle { Order }
 import ../rules/verdict { Trouble, Verdict }
-import ./clock
 import ./game
+import ./question
 import ./slider { Slider }
 import ./tools { Tools }
 
@@ -90,7 +90,7 @@ view OrderCard(index: Size, order: Order, outcome: Verdict) {
 
   fn ask() {
     first = game.timetable.refused.first_where(parcel => parcel.order == index)
-    clock.ask_about(first else panic("an order with a reason has a refused parcel"))
+    question.ask(first else panic("an order with a reason has a refused parcel"))
 
     // In a narrow window, the cards are a long way below the map and the ticket.
     Window.scroll("html", 0, 0)

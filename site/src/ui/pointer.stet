@@ -6,6 +6,7 @@ import ./building
 import ./camera
 import ./clock
 import ./game
+import ./question
 
 // Where the pointer is in the country, while it's over the map.
 pub var hover: Vec2? = none
@@ -73,7 +74,7 @@ fn end_drag(at: Vec2) {
 // The board may have changed since the press, and the acorn fare differently or be gone.
 fn tap_acorn(parcel: Parcel) {
   building.give_up_drag()
-  if game.timetable.refused.has(parcel) { return clock.ask_about(parcel) }
+  if game.timetable.refused.has(parcel) { return question.ask(parcel) }
   clock.follow(game.timetable.bookings.first_where(one => one.parcel == parcel) else return)
 }
 
@@ -81,7 +82,7 @@ fn tap_acorn(parcel: Parcel) {
 fn tap_land() {
   var stroke = building.take_drag() else return
   stroke.end_as_tap()
-  if stroke.after == stroke.before { clock.close_question() }
+  if stroke.after == stroke.before { question.close() }
   building.finish(stroke)
 }
 

@@ -10,6 +10,7 @@ import ./camera
 import ./clock
 import ./device
 import ./game
+import ./question
 import ./slider { Slider }
 
 const notches_per_tick = 15
@@ -25,7 +26,7 @@ task draw {
   loop {
     _ = await Window.next_frame()
     graphics.resize_to_display(canvas)
-    graph.draw(canvas, game.traffic, F32(clock.now.time), camera.followed, clock.asked?.ghost())
+    graph.draw(canvas, game.traffic, F32(clock.now.time), camera.followed, question.answer?.ghost())
     @size = device.size_of(canvas)
   }
 }
