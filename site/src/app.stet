@@ -4,7 +4,7 @@ import page
 import widgets/toasts
 import widgets/tooltips
 import ./ui/building
-import ./ui/camera
+import ./ui/clock
 import ./ui/game
 import ./ui/header { Header }
 import ./ui/keys
@@ -35,8 +35,8 @@ view Page() {
     >
       if question.answer is some(inquiry) {
         <QuestionTicket inquiry={inquiry}/>
-      } else if camera.followed is some(trip) {
-        <Ticket booking={game.timetable.bookings[trip]}/>
+      } else if clock.followed_booking_index is some(index) {
+        <Ticket booking={game.timetable.bookings[index]}/>
       }
       <Panel/>
     </div>

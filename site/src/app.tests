@@ -90,7 +90,7 @@ test "every acorn that's on the track is in the picture, doubles included" {
   plan = puzzle.start.rebuilt(puzzle.answer)
   riders = Traffic(plan, puzzle.book(plan)).acorns(36.0 + 7.0 / 15.0).filter(one => one.wagon == 1)
   expect riders.size == 16
-  expect riders.any(one => riders.count(other => other.booking == one.booking) == 2)
+  expect riders.any(one => riders.count(other => other.booking_index == one.booking_index) == 2)
   for rider in riders {
     nut = look(tab, rider.center() + shading.vec2(0, 0.07))
     expect nut.r > 200

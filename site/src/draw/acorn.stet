@@ -10,12 +10,12 @@ const wagon_wood: Rgb = srgb(0xd8c39a)
 pub const riding_size: F32 = 0.27
 pub const piled_size: F32 = 0.125
 
-// `at` is on the ground beneath it. `wagon` goes from 0.0 in a pile to 1.0 on the line. `booking`
-// is its position in the timetable, which a parcel's selves share.
+// `at` is on the ground beneath it. `wagon` goes from 0.0 in a pile to 1.0 on the line.
+// `booking_index` is its position in the timetable's bookings, which a parcel's selves share.
 pub data Acorn {
   at: Vec2,
   color: Rgb,
-  booking: u32? = none,
+  booking_index: u32? = none,
   size: F32 = piled_size,
   wagon: F32 = 0,
   heading: Vec2 = vec2(1, 0),

@@ -54,12 +54,13 @@ fn step_line(from: Stop, to: Stop, color: shading.Rgba, size: Vec2) -> Strand {
   Strand { from: start, to: end, color, width: 0.02, bow }
 }
 
+// `booking_index` is that of the ride to pick out.
 pub fn Chart.draw(
   self,
   canvas: HTMLCanvasElement,
   traffic: Traffic,
   time: F32,
-  followed: Size?,
+  booking_index: Size?,
   ghost: Ghost?,
 ) {
   frame = g.Frame.new(canvas)
@@ -72,8 +73,8 @@ pub fn Chart.draw(
     pass.camera = Camera2d { top_left: Vec2.zero(), size: @size }
     pass.fill(pixel => paper(pixel.uv.x * 24))
     strands.draw_kept(edit pass, @lines, pixel_size)
-    if followed is some(trip) {
-      @pick_out(edit pass, traffic.trips[trip].booking, white, pixel_size)
+    if booking_index is some(index) {
+      @pick_out(edit pass, traffic.trips[index].booking, white, pixel_size)
     }
 
     if ghost is some(one) {

@@ -43,8 +43,15 @@ pub fn Scene.new(plan: Plan) -> Scene {
 }
 
 // What one frame is to show. `time` is in ticks, `markers` show what the pointer is over,
-// `chosen` is the trip whose selves are picked out, and `answer` is to the open question.
-pub data Cue { viewport: Viewport, time: F32, markers: List<Glow>, chosen: Size?, answer: Inquiry? }
+// `booking_index` is that of the parcel whose selves are picked out, and `answer` is to the open
+// question.
+pub data Cue {
+  viewport: Viewport,
+  time: F32,
+  markers: List<Glow>,
+  booking_index: Size?,
+  answer: Inquiry?,
+}
 
 pub fn Scene.draw(self, canvas: HTMLCanvasElement, traffic: Traffic, cue: Cue) {
   (viewport, time) = (cue.viewport, cue.time)
@@ -54,7 +61,7 @@ pub fn Scene.draw(self, canvas: HTMLCanvasElement, traffic: Traffic, cue: Cue) {
   acorns = traffic.acorns(time)
   land = ground.survey(edit frame, @patches)
   lighting = lights.illuminate(edit frame, camera, sky, lights.lamps(traffic.network, acorns, sky))
-  picked = acorns.filter(acorn => acorn.booking is some(trip) and cue.chosen == Size(trip))
+  picked = acorns.filter(acorn => acorn.booking_index is some(i) and cue.booking_index == Size(i))
   ghost = cue.answer?.ghost()
   ghost_selves = ghost.map(one => ghosts.selves(one, traffic, time)) else []
   rings = lights.rings(traffic.passages, time) + lights.halos(picked + ghost_selves) + cue.markers

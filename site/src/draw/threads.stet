@@ -10,7 +10,7 @@ pub fn between_selves(acorns: [Acorn]) -> List<Strand> {
   var threads = List<Strand>()
   for i in 1..acorns.size {
     (younger, older) = (acorns[i - 1], acorns[i])
-    if younger.booking is none or younger.booking != older.booking { continue }
+    if younger.booking_index is none or younger.booking_index != older.booking_index { continue }
     threads.push(thread(younger, older))
   }
 

@@ -78,7 +78,7 @@ fn tick_at(time: F32) -> Tick { time.to_int_clamped(0, last_tick) }
 
 // `time` is in ticks. Each parcel's selves come together, from the youngest to the oldest.
 pub fn Traffic.acorns(self, time: F32) -> List<Acorn> {
-  claim result.count(acorn => acorn.booking is none) == @strays.size
+  claim result.count(acorn => acorn.booking_index is none) == @strays.size
   claim every trip in 0..@trips.size { @shows_selves(result, trip, time) }
 
   var acorns = @strays.map(stray => Acorn {
@@ -88,13 +88,13 @@ pub fn Traffic.acorns(self, time: F32) -> List<Acorn> {
 
   for i, trip in @trips {
     invariant every acorn in acorns {
-      if acorn.booking is some(earlier) { earlier < i }
+      if acorn.booking_index is some(earlier) { earlier < i }
     }
 
     invariant every earlier in 0..i { @shows_selves(acorns, earlier, time) }
 
     acorns += selves_at(trip.booking, tick_at(time))
-      .map(whereabouts => Acorn { ..@locate(trip, whereabouts, time), booking: u32(i) })
+      .map(whereabouts => Acorn { ..@locate(trip, whereabouts, time), booking_index: u32(i) })
   }
 
   acorns
@@ -103,7 +103,7 @@ pub fn Traffic.acorns(self, time: F32) -> List<Acorn> {
 // The trip has one acorn for each of its selves and no more, each where `locate` puts that self.
 spec fn Traffic.shows_selves(self, acorns: [Acorn], trip: Int, time: F32) -> Bool {
   selves = selves_at(@trips[trip].booking, tick_at(time))
-  own = acorns.filter(acorn => acorn.booking == trip)
+  own = acorns.filter(acorn => acorn.booking_index == trip)
   own.size == selves.size
     and every i, one in selves { identical(own[i].at, @locate(@trips[trip], one, time).at) }
 }
@@ -130,7 +130,7 @@ pub type Pick = booked(Size) | refused(Size)
 pub fn Traffic.pick(self, at: Vec2, time: F32) -> Pick? {
   nearest = try @acorns(time).min_by(acorn => (acorn.center() - at).length())
   if (nearest.center() - at).length() >= 0.45 { return none }
-  if nearest.booking is some(trip) { return Pick.booked(Size(trip)) }
+  if nearest.booking_index is some(index) { return Pick.booked(Size(index)) }
   Pick.refused(try @strays.find_where(stray => stray.on_shelf == nearest.at))
 }
 

@@ -55,7 +55,7 @@ test "all day, each self has an acorn where it should be, and a thread to the ne
     acorns = traffic.acorns(F32(tick) + 0.5)
     var pairs = List<(Vec2, Vec2)>()
     for i, trip in traffic.trips {
-      (own, spots) = (acorns.filter(one => one.booking == i), plain_spots(trip.booking, tick))
+      (own, spots) = (acorns.filter(one => one.booking_index == i), plain_spots(trip.booking, tick))
       expect own.size == spots.size
       for k, (spot, reach) in spots {
         expect (own[k].at - spot).length() < reach
@@ -72,7 +72,7 @@ test "all day, each self has an acorn where it should be, and a thread to the ne
 test "a refused parcel lies at its own village all day, and nowhere else" {
   puzzle = week.puzzle_for(:monday)
   traffic = Traffic(puzzle.start, puzzle.book(puzzle.start))
-  strays = traffic.acorns(F32(each(0, 40, 96))).filter(acorn => acorn.booking is none)
+  strays = traffic.acorns(F32(each(0, 40, 96))).filter(acorn => acorn.booking_index is none)
   cobnuts_shelf = center_of(48) + vec2(-1.1, -0.7)
   expect strays.size == 14 and strays.all(acorn => (acorn.at - cobnuts_shelf).length() < 1)
 }

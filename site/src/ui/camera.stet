@@ -15,14 +15,11 @@ var closeness: F32 = 0
 
 pub live viewport = @chosen.closing_in(@focus, @closeness)
 
-// The position in the timetable of the parcel that's being followed.
-pub live followed = game.timetable.bookings.find_where(booking => booking == clock.followed)
-
 pub fn resize(size: Vec2) { @chosen.size = size }
 
 fn toured_trip() -> Trip? {
   if question.answer?.ghost() is some(ghost) { return ghosts.trip_of(ghost, game.traffic) }
-  game.traffic.trips[try @followed]
+  game.traffic.trips[try clock.followed_booking_index]
 }
 
 // It draws back once an answer has arrived, so that all the marks can be seen.

@@ -11,8 +11,11 @@ const opening_tick = 9 * ticks_per_hour
 
 pub var now = Playback(opening_tick)
 
-// The booked parcel whose ride is on show, which may be the one that was asked about.
-pub live followed = @now.tour?.booking
+// The ride that's on show, and its position in the timetable's bookings. A ghost's has none.
+live followed_booking = @now.tour?.booking
+
+pub live followed_booking_index =
+  game.timetable.bookings.find_where(booking => booking == @followed_booking)
 
 pub fn play(heading: Heading) { @now.play(heading) }
 

@@ -21,7 +21,7 @@ var screen: HTMLCanvasElement? = none
 
 live markers = cursor.markers + (pegs_under(pointer.hover) else [])
 live hovered = acorn_under(pointer.hover)
-live hovered_trip: Size? = if @hovered is some(:booked(trip)) { trip } else { none }
+live hovered_booking_index: Size? = if @hovered is some(:booked(index)) { index } else { none }
 
 fn acorn_under(at: Vec2?) -> Pick? { game.traffic.pick(try at, F32(clock.now.time)) }
 
@@ -58,7 +58,7 @@ task draw {
       viewport: camera.viewport,
       time: F32(clock.now.time),
       markers: @markers,
-      chosen: camera.followed else @hovered_trip,
+      booking_index: clock.followed_booking_index else @hovered_booking_index,
       answer: question.answer,
     })
   }

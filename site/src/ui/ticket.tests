@@ -27,7 +27,7 @@ fn rings_of(tab: BrowserTab, traffic: Traffic, trip: Size) -> List<BoundingBox> 
     .map(sign => vec2(F32(sign.x + sign.width / 2.0), F32(sign.y + sign.height / 2.0)))
   scale = (signs[0].x - signs[1].x) / (ashby.x - birchley.x)
   minutes = tab.value("Time of day").to_int() else panic("the slider has a number")
-  selves = traffic.acorns(F32(minutes) / 15).filter(acorn => acorn.booking == u32(trip))
+  selves = traffic.acorns(F32(minutes) / 15).filter(acorn => acorn.booking_index == u32(trip))
   lights.halos(selves).map(ring => {
     radius = ring.radius + 0.06
     corner = signs[0] + (ring.at - ashby + vec2(-radius, 1.4 - radius)) * scale

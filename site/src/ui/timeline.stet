@@ -6,7 +6,6 @@ import shading { vec2 }
 import ../draw/chart { Chart }
 import ../rules/day { clock_text, last_tick, ticks_per_hour }
 import ../rules/playback { Heading }
-import ./camera
 import ./clock
 import ./device
 import ./game
@@ -26,7 +25,13 @@ task draw {
   loop {
     _ = await Window.next_frame()
     graphics.resize_to_display(canvas)
-    graph.draw(canvas, game.traffic, F32(clock.now.time), camera.followed, question.answer?.ghost())
+    graph.draw(
+      canvas,
+      game.traffic,
+      F32(clock.now.time),
+      clock.followed_booking_index,
+      question.answer?.ghost(),
+    )
     @size = device.size_of(canvas)
   }
 }
