@@ -16,8 +16,8 @@ import ./verdict { could_arrive }
 pub data Ghost { booking: Booking, holders: List<Size?> }
   where holders.size == booking.ride.size - 1
 
-// `no_way` has the places that the parcel could reach. It's `on_time` once the player has built a
-// railway that has room for it.
+// A parcel's `verdict.Trouble`, with what shows it: a ghost, or the places that the parcel could
+// reach. It's `on_time` once the player has built a railway that has room for it.
 pub type Finding = fully_booked(Ghost) | late(Ghost) | no_way(List<Place>) | on_time(Booking)
 
 pub data Inquiry { parcel: Parcel, finding: Finding }
@@ -143,8 +143,8 @@ pub fn inquire(timetable: Timetable, parcel: Parcel) -> Inquiry {
 
   network = timetable.network
   finding: Finding = match verdict.trouble_of(network, parcel) {
-    :no_room => :fully_booked(clashing_ghost(timetable, parcel))
-    :too_slow(ticks) => :late(late_ghost(network, parcel, parcel.due + ticks))
+    :fully_booked => :fully_booked(clashing_ghost(timetable, parcel))
+    :late(ticks) => :late(late_ghost(network, parcel, parcel.due + ticks))
     :no_way => :no_way(places_in_reach(network, parcel))
   }
 

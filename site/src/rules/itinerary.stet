@@ -5,6 +5,7 @@ import ./grid { Place }
 import ./inquiry { Ghost, HoldUp, Inquiry }
 import ./stops { Stop, place_of, tick_of }
 import ./timetable { Booking, Parcel, is_passage, is_wait }
+import ./verdict { Trouble }
 
 // `step` is how many steps of the ride come before it. Only a hold-up has a `holder`.
 pub data Event { step: Size, tick: Tick, text: Text, holder: Booking? = none }
@@ -71,14 +72,23 @@ fn held_up(ghost: Ghost, hold_up: HoldUp, holder: Booking, country: Country) -> 
   }
 }
 
-pub fn what_is_wrong(inquiry: Inquiry, country: Country) -> Text {
+// The reason on an order's card.
+pub fn trouble_text(trouble: Trouble) -> Text {
+  match trouble {
+    :fully_booked => "The way is fully booked when it's needed."
+    :late(ticks) => "{span_text(ticks)} late, even on clear lines."
+    :no_way => "There's no way there within the day."
+  }
+}
+
+// What a question's ticket says has become of its parcel, which may be on time by now.
+pub fn finding_text(inquiry: Inquiry, country: Country) -> Text {
   match inquiry.finding {
     :fully_booked(ghost) => "Fully booked: {ghost.clashes().size.with_noun("clash", "clashes")}, "
       + "in {ghost.hold_ups().size.with_noun("hold-up", "hold-ups")}."
-    :late(ghost) =>
-      "{span_text(ghost.booking.arrival() - inquiry.parcel.due)} late, even on clear lines."
+    :late(ghost) => trouble_text(:late(ghost.booking.arrival() - inquiry.parcel.due))
     :no_way(places) =>
-      "There's no way there within the day. " + villages_in_reach(inquiry.parcel, places, country)
+      "{trouble_text(:no_way)} {villages_in_reach(inquiry.parcel, places, country)}"
     :on_time(booking) => "It has a ride now, and arrives at {clock_text(booking.arrival())}."
   }
 }

@@ -54,7 +54,7 @@ test "a ghost's ticket has a line for each hold-up, where it begins" {
     "9: 08:45 Would reach Birchley, 2 h 15 min older",
   ]
   expect told.filter_map(one => one.holder) == [others[1], others[0], others[1]]
-  expect what_is_wrong(Inquiry { parcel: booking.parcel, finding: :fully_booked(ghost) }, one_row())
+  expect finding_text(Inquiry { parcel: booking.parcel, finding: :fully_booked(ghost) }, one_row())
     == "Fully booked: 6 clashes, in 3 hold-ups."
 
   expect held_up(ghost, HoldUp { first: 3, end: 8, holder: 0 }, others[0], one_row()).text

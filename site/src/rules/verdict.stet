@@ -5,8 +5,8 @@ import ./search
 import ./stops { Atlas, Stop, place_of, tick_of }
 import ./timetable { Parcel, Timetable }
 
-// `too_slow` has the ticks by which the parcel would be late, even with the railway to itself.
-pub type Trouble = no_way | too_slow(ticks: Size) | no_room
+// `late` has the ticks by which the parcel would be late, even with the railway to itself.
+pub type Trouble = fully_booked | late(ticks: Size) | no_way
 
 // `trouble` is what stopped the first parcel that was refused.
 pub data Verdict { booked: Size, trouble: Trouble? }
@@ -27,10 +27,10 @@ pub spec fn could_arrive(network: Network, parcel: Parcel, deadline: Int) -> Boo
 pub spec fn Trouble.is_true_of(self, network: Network, parcel: Parcel) -> Bool {
   match self {
     :no_way => not could_arrive(network, parcel, last_tick)
-    :too_slow(ticks) => ticks > 0
+    :late(ticks) => ticks > 0
       and could_arrive(network, parcel, parcel.due + ticks)
       and not could_arrive(network, parcel, parcel.due + ticks - 1)
-    :no_room => could_arrive(network, parcel, parcel.due)
+    :fully_booked => could_arrive(network, parcel, parcel.due)
   }
 }
 
@@ -75,7 +75,7 @@ fn EmptyRailway.diagnose(self, parcel: Parcel) -> Trouble {
   claim result.is_true_of(@network, parcel)
 
   arrival = @earliest_arrival(parcel) else return :no_way
-  if arrival > parcel.due { :too_slow(arrival - parcel.due) } else { :no_room }
+  if arrival > parcel.due { :late(arrival - parcel.due) } else { :fully_booked }
 }
 
 // Halves the range of deadlines until just the tightest one that can be met is left.

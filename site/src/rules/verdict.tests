@@ -18,8 +18,8 @@ test "each kind of trouble is told apart" {
 
   expect judge(timetable, 4) == [
     Verdict { booked: 1, trouble: none },
-    Verdict { booked: 0, trouble: :no_room },
-    Verdict { booked: 0, trouble: :too_slow(5) },
+    Verdict { booked: 0, trouble: :fully_booked },
+    Verdict { booked: 0, trouble: :late(5) },
     Verdict { booked: 0, trouble: :no_way },
   ]
 }
@@ -41,16 +41,16 @@ fn trouble_alone(hours: Hours, sent: Tick, due: Tick) -> Trouble? {
 
 test trouble_alone {
   0, 40, 44 => none
-  0, 40, 43 => :too_slow(1)
+  0, 40, 43 => :late(1)
 
   // The last parcel that can get there at all arrives on the stroke of midnight.
-  0, 92, 0  => :too_slow(96)
+  0, 92, 0  => :late(96)
   0, 93, 96 => :no_way
 
   // However often it goes around, it can't come out before midnight, and then has three pieces to
   // go.
   1, 40, 3  => none
-  1, 40, 0  => :too_slow(3)
+  1, 40, 0  => :late(3)
 
   // It would have to wait until 23:15, and then the tunnel takes it back the whole day.
   24, 40, 3 => none
@@ -60,8 +60,7 @@ test "an order's reason is that of the first of its parcels to be refused" {
   (late, stranded) =
     (Parcel { from: 0, to: 4, sent: 40, due: 42 }, Parcel { from: 0, to: 4, sent: 95, due: 96 })
   on_time = Parcel { from: 0, to: 4, sent: 10, due: 14 }
-  expect judge_loop_line(0, [stranded, on_time, late])
-    == Verdict { booked: 1, trouble: :too_slow(2) }
+  expect judge_loop_line(0, [stranded, on_time, late]) == Verdict { booked: 1, trouble: :late(2) }
 }
 
 fn is_booked_alone(network: Network, parcel: Parcel, due: Tick) -> Bool {
@@ -87,8 +86,8 @@ test "on a nearly finished board, each reason is borne out by booking its parcel
     parcel = refused.min_by(one => one.sent) else continue
     match verdict.trouble else continue {
       :no_way => expect not is_booked_alone(network, parcel, last_tick)
-      :no_room => expect is_booked_alone(network, parcel, parcel.due)
-      :too_slow(ticks) => {
+      :fully_booked => expect is_booked_alone(network, parcel, parcel.due)
+      :late(ticks) => {
         expect is_booked_alone(network, parcel, parcel.due + ticks)
         expect not is_booked_alone(network, parcel, parcel.due + ticks - 1)
       }

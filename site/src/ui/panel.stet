@@ -2,9 +2,10 @@
 import icons { Icon }
 import widgets/tabs
 import ../draw/colors
-import ../rules/day { clock_text, span_text }
+import ../rules/day { clock_text }
+import ../rules/itinerary
 import ../rules/puzzle { Order }
-import ../rules/verdict { Trouble, Verdict }
+import ../rules/verdict { Verdict }
 import ./game
 import ./question
 import ./slider { Slider }
@@ -108,17 +109,9 @@ view OrderCard(index: Size, order: Order, outcome: Verdict) {
     </p>
     if outcome.trouble is some(trouble) {
       <div class="reason">
-        <p class="trouble">{explain(trouble)}</p>
+        <p class="trouble">{itinerary.trouble_text(trouble)}</p>
         <button class="link" aria-label="Why? {@route}" on.click={ask()}>"Why?"</button>
       </div>
     }
   </li>
-}
-
-fn explain(trouble: Trouble) -> Text {
-  match trouble {
-    :no_way => "There's no way there within the day."
-    :too_slow(ticks) => "{span_text(ticks)} late, even on clear lines."
-    :no_room => "The way is fully booked when it's needed."
-  }
 }

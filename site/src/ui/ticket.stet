@@ -13,7 +13,7 @@ pub view Ticket(booking: Booking) {
   </Slip>
 }
 
-// What's wrong is above the lines, so that it doesn't scroll away with them.
+// The finding is above the lines, so that it doesn't scroll away with them.
 pub view QuestionTicket(inquiry: Inquiry) {
   live country = game.plan.country
   live events = match inquiry.finding {
@@ -32,7 +32,7 @@ pub view QuestionTicket(inquiry: Inquiry) {
     title="{fate}: {name_of(inquiry.parcel, @country)}, due by {clock_text(inquiry.parcel.due)}"
   >
     <div id="wrong" role="status">
-      <p><strong>{itinerary.what_is_wrong(inquiry, @country)}</strong></p>
+      <p><strong>{itinerary.finding_text(inquiry, @country)}</strong></p>
       if @events.first_where(one => one.holder is not none) is some(first) {
         <p><Happening told={first}/></p>
       }
