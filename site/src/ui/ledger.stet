@@ -2,15 +2,18 @@
 import fields
 import extra/data_table
 import widgets/dialog
+import ../draw/traffic { Pick }
 import ../rules/day { clock_text, span_text }
+import ../rules/itinerary
 import ../rules/timetable { Booking, Parcel, is_passage }
 import ./clock
 import ./game
 import ./question
 
-// The times are in ticks. Booked parcels come first, so their ids are positions in the timetable.
+// The times are in ticks.
 pub data Line {
-  id: Int,
+  pick: Pick,
+  name: Text,
   route: Text,
   sent: Int,
   due: Int,
@@ -21,19 +24,20 @@ pub data Line {
 
 pub Line is fields.Fields
 
-fn unbooked_line(id: Int, parcel: Parcel) -> Line {
+fn unbooked_line(pick: Pick, parcel: Parcel) -> Line {
   Line {
-    id,
+    pick,
+    name: itinerary.name_of(parcel, game.plan.country),
     route: game.plan.country.route_name(parcel.from, parcel.to),
     sent: parcel.sent,
     due: parcel.due,
   }
 }
 
-fn booked_line(id: Int, booking: Booking) -> Line {
+fn booked_line(index: Size, booking: Booking) -> Line {
   steps = booking.steps()
   Line {
-    ..unbooked_line(id, booking.parcel),
+    ..unbooked_line(:booked(index), booking.parcel),
     arrives: booking.arrival(),
     ride: steps.size,
     tunnels: steps.count(((from, to)) => is_passage(from, to)),
@@ -42,8 +46,8 @@ fn booked_line(id: Int, booking: Booking) -> Line {
 
 fn all_lines() -> List<Line> {
   var lines = List<Line>()
-  for booking in game.timetable.bookings { lines.push(booked_line(lines.size, booking)) }
-  for parcel in game.timetable.refused { lines.push(unbooked_line(lines.size, parcel)) }
+  for i, booking in game.timetable.bookings { lines.push(booked_line(i, booking)) }
+  for i, parcel in game.timetable.refused { lines.push(unbooked_line(:refused(i), parcel)) }
   lines
 }
 
@@ -59,19 +63,18 @@ pub view Ledger(on.close) {
   ]
   live table = data_table.table(
     all_lines(),
-    line => "{line.id}",
+    line => row_id(line.pick),
     @columns,
     default_sort: "due",
     is_paged: false,
   )
 
-  fn follow(id: Int) {
-    clock.follow(game.timetable.bookings[id])
-    on.close()
-  }
+  fn follow(pick: Pick) {
+    match pick {
+      :booked(i) => clock.follow(game.timetable.bookings[i])
+      :refused(i) => question.ask(game.timetable.refused[i])
+    }
 
-  fn ask(id: Int) {
-    question.ask(game.timetable.refused[id - game.timetable.bookings.size])
     on.close()
   }
 
@@ -85,19 +88,15 @@ pub view Ledger(on.close) {
       view cell(line, field) {
         if field != "actions" {
           {cell_text(line, field)}
-        } else if line.arrives is not none {
-          <button
-            class="link"
-            aria-label="Follow the {clock_text(line.sent)} {line.route}"
-            on.click={follow(line.id)}
-          >
+        } else if line.pick is :booked(_) {
+          <button class="link" aria-label="Follow {line.name}" on.click={follow(line.pick)}>
             "Follow"
           </button>
         } else {
           <button
             class="link"
-            aria-label="Why? The {clock_text(line.sent)} {line.route}"
-            on.click={ask(line.id)}
+            aria-label="Why? {capitalized(line.name)}"
+            on.click={follow(line.pick)}
           >
             "Why?"
           </button>
@@ -106,6 +105,15 @@ pub view Ledger(on.close) {
     </data_table.Table>
   </dialog.Dialog>
 }
+
+fn row_id(pick: Pick) -> Text {
+  match pick {
+    :booked(i) => "booked {i}"
+    :refused(i) => "refused {i}"
+  }
+}
+
+fn capitalized(name: Str) -> Text { name[..1].upper_ascii() + name[1..] }
 
 fn cell_text(line: Line, field: Str) -> Text {
   match field {
