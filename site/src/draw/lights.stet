@@ -4,7 +4,6 @@ import graphics as g
 import shading { Camera2d, Quad, Rgb, Rgba, Vec2, abs, gray, rgb, smoothstep, vec2 }
 import ../rules/country { Country }
 import ../rules/grid { Place }
-import ../rules/inquiry { Inquiry }
 import ../rules/network { Network }
 import ../rules/stops { place_of, tick_of }
 import ./acorn { Acorn }
@@ -99,10 +98,9 @@ pub fn pegs(country: Country, under: Place) -> List<Glow> {
 
 // For a parcel with no way, a light on each place that it could reach, and a ring around the one
 // that it can't. They're drawn over the acorns, and show as well at noon as at night.
-pub fn draw_gap(edit pass: g.RenderPass, inquiry: Inquiry) {
-  :no_way(places) = inquiry.finding else return
+pub fn draw_gap(edit pass: g.RenderPass, in_reach: [Place], destination: Place) {
   pass.draw_quads(
-    gpu.Buffer.of(places.map(center_of)),
+    gpu.Buffer.of(in_reach.map(center_of)),
     :alpha,
     at => Quad.square(at, 0.5),
     (pixel, at) => {
@@ -112,7 +110,7 @@ pub fn draw_gap(edit pass: g.RenderPass, inquiry: Inquiry) {
     },
   )
   pass.draw_quads(
-    gpu.Buffer.of([center_of(inquiry.parcel.to)]),
+    gpu.Buffer.of([center_of(destination)]),
     :alpha,
     at => Quad.square(at, 0.9),
     (pixel, at) => {

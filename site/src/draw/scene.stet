@@ -7,10 +7,10 @@ import ../rules/day { ticks_per_hour }
 import ../rules/inquiry { Inquiry }
 import ../rules/plan { Plan }
 import ./acorn { Acorn }
-import ./ghosts
 import ./ground { Patch }
 import ./layout { Viewport, center_of }
 import ./lights { Glow }
+import ./marks { Marks }
 import ./paint { Brush }
 import ./props { Prop }
 import ./rails { Layer }
@@ -62,32 +62,24 @@ pub fn Scene.draw(self, canvas: HTMLCanvasElement, traffic: Traffic, cue: Cue) {
   land = ground.survey(edit frame, @patches)
   lighting = lights.illuminate(edit frame, camera, sky, lights.lamps(traffic.network, acorns, sky))
   picked = acorns.filter(acorn => acorn.booking_index is some(i) and cue.booking_index == Size(i))
-  ghost = cue.answer?.ghost()
-  ghost_selves = ghost.map(one => ghosts.selves(one, traffic, time)) else []
-  rings = lights.rings(traffic.passages, time) + lights.halos(picked + ghost_selves) + cue.markers
+  marks = Marks(cue.answer, traffic, time)
+  rings = lights.rings(traffic.passages, time) + lights.halos(picked) + marks.halos + cue.markers
   overhead = threads.wishes(traffic.strays, time)
     + threads.between_selves(acorns)
     + threads.picked_out(picked)
-    + threads.picked_out(ghost_selves)
-    + (ghost.map(one => ghosts.route(one, traffic.railway)) else [])
+    + marks.lines
 
+  // Each line after the camera's is a layer, which covers those before it.
   frame.render_to_screen(shading.black, (edit pass) => {
     pass.camera = camera
-    pass.fill(
-      pixel => ground.color_at(pixel.position_2d(), land, sky) * shot.brush(pixel, lighting).light
-    )
+    draw_ground(edit pass, land, shot, lighting)
     @draw_tracks(edit pass, shot, lighting)
     strands.draw(edit pass, threads.jammed_lines(traffic, time), shot.pixel_size)
     @draw_props(edit pass, shot, lighting)
     lights.draw_rings(edit pass, rings)
     strands.draw(edit pass, overhead, shot.pixel_size)
     draw_acorns(edit pass, acorns, shot)
-    if cue.answer is some(inquiry) { lights.draw_gap(edit pass, inquiry) }
-    if ghost is some(one) {
-      crosses = ghosts.crosses(ghosts.clash_spots(one, traffic.railway), 0.15)
-      strands.draw(edit pass, crosses, shot.pixel_size)
-      draw_ghosts(edit pass, ghost_selves, shot)
-    }
+    marks.draw_top_layer(edit pass, shot.pixel_size)
   })
 }
 
@@ -97,6 +89,13 @@ data Shot { camera: Camera2d, sky: Sky, pixel_size: F32 }
 fn Shot.brush(self, pixel: g.Fragment, lighting: g.Texture) -> Brush {
   uv = (pixel.position_2d() - @camera.top_left) / @camera.size
   Brush { softness: @pixel_size, light: lighting.sample(uv).rgb() }
+}
+
+fn draw_ground(edit pass: g.RenderPass, land: g.Texture, shot: Shot, lighting: g.Texture) {
+  pass.fill(
+    pixel => ground.color_at(pixel.position_2d(), land, shot.sky)
+      * shot.brush(pixel, lighting).light
+  )
 }
 
 fn Scene.draw_tracks(self, edit pass: g.RenderPass, shot: Shot, lighting: g.Texture) {
@@ -157,15 +156,5 @@ fn draw_acorns(edit pass: g.RenderPass, acorns: [Acorn], shot: Shot) {
     :premultiplied,
     acorn => acorn.quad(),
     (pixel, acorn) => acorn.color_at(brush, pixel.position_2d()),
-  )
-}
-
-fn draw_ghosts(edit pass: g.RenderPass, selves: [Acorn], shot: Shot) {
-  brush = Brush { softness: shot.pixel_size }
-  pass.draw_quads(
-    gpu.Buffer.of(selves),
-    :premultiplied,
-    one => one.quad(),
-    (pixel, one) => one.ghost_color_at(brush, pixel.position_2d()),
   )
 }
