@@ -5,7 +5,7 @@ import ../rules/stops { Stop, place_of }
 import ../rules/timetable { is_passage, is_wait }
 import ./acorn { Acorn }
 import ./colors
-import ./layout { center_of }
+import ./layout { arch_at, center_of }
 import ./railway { Railway }
 import ./strands { Strand }
 import ./traffic { Traffic, Trip }
@@ -51,7 +51,7 @@ pub fn route(ghost: Ghost, railway: Railway) -> List<Strand> {
 fn line_of(ride: [Stop], step: Size, railway: Railway) -> Strand {
   color = colors.ghost.opaque()
   if is_passage(ride[step], ride[step + 1]) {
-    (from, to) = (arch_at(ride[step]), arch_at(ride[step + 1]))
+    (from, to) = (arch_at(place_of(ride[step])), arch_at(place_of(ride[step + 1])))
     return Strand { from, to, color, width: 0.05, bow: (to - from).perpendicular() * 0.15 }
   }
 
@@ -59,8 +59,6 @@ fn line_of(ride: [Stop], step: Size, railway: Railway) -> Strand {
   middle = railway.pose_on(ride, step, 0.5).at
   Strand { from, to, color, width: 0.09, bow: middle - from.mix(to, 0.5) }
 }
-
-fn arch_at(stop: Stop) -> Vec2 { center_of(place_of(stop)) - vec2(0, 0.42) }
 
 // A clash is crossed out in the middle of its piece, or on both of its tunnel's arches.
 pub fn clash_spots(ghost: Ghost, railway: Railway) -> List<Vec2> {

@@ -16,6 +16,11 @@ pub fn center_at(column: Int, row: Int) -> Vec2 {
 
 pub fn center_of(place: Place) -> Vec2 { center_at(column_of(place), row_of(place)) }
 
+// How far above its yard a tunnel's arch is.
+pub const arch_height: F32 = 0.42
+
+pub fn arch_at(place: Place) -> Vec2 { center_of(place) - vec2(0, arch_height) }
+
 // A window of `size` pixels on the country. At a zoom of 1.0, all of the grid just fits.
 pub data Viewport { size: Vec2 = vec2(1, 1), center: Vec2 = middle, zoom: F32 = 1 }
 

@@ -8,7 +8,7 @@ import ../rules/network { Network }
 import ../rules/stops { place_of, tick_of }
 import ./acorn { Acorn }
 import ./colors
-import ./layout { center_of }
+import ./layout { arch_at, center_of }
 import ./sky { Sky }
 import ./traffic { Passage }
 
@@ -69,7 +69,7 @@ pub fn rings(passages: [Passage], time: F32) -> List<Glow> {
       if not 0 < ticks < ring_ticks { continue }
       spread = ticks / ring_ticks
       glows.push(Glow {
-        at: center_of(place_of(stop)) - vec2(0, 0.42),
+        at: arch_at(place_of(stop)),
         radius: 0.1 + spread * 1.3,
         color: passage.color * (1 - spread),
       })

@@ -10,7 +10,7 @@ import ../rules/stops { Stop, place_of, tick_of }
 import ../rules/timetable { Booking, Parcel, Timetable, is_passage, is_wait }
 import ./acorn { Acorn, piled_size, riding_size }
 import ./colors
-import ./layout { center_of }
+import ./layout { arch_height, center_of }
 import ./piles { Item }
 import ./railway { Railway }
 
@@ -185,7 +185,7 @@ fn Traffic.rolling(self, trip: Trip, step: Size, time: F32) -> Acorn {
   // It dwindles into a tunnel's arch, and grows as it comes out of one.
   inside = max(depth_in_tunnel(before, from, progress), depth_in_tunnel(to, after, 1 - progress))
   Acorn {
-    at: pose.at - vec2(0, inside * 0.42),
+    at: pose.at - vec2(0, inside * arch_height),
     color: trip.color,
     size: riding_size * (1 - inside * inside),
     wagon: 1 - inside,
