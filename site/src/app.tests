@@ -5,8 +5,8 @@ import ./days/week { Weekday }
 import ./draw/colors
 import ./draw/traffic { Traffic }
 import ./looking {
-  brightness, drag, hue, look, look_at_chart, open_page, open_saved, pixels_between, point, redraw,
-  save_of, show_time, spot,
+  brightness, drag, hue, look, look_at_chart, open_page, open_saved, pixels_between, point,
+  rail_left, redraw, save_of, show_time, spot, summary,
 }
 import ./rules/network { Track }
 import ./rules/plan { Sketch }
@@ -175,6 +175,21 @@ test "each card has its own tally and its own reason" {
   tab.type("Bygone Tunnel", "11")
   expect tab.texts(css(".tally, .trouble"))
     == ["20/20", "15/18", "The way is fully booked when it's needed.", "14/14", "18/18"]
+}
+
+test "README.md's example solves Monday, and each step shows what it says" {
+  set_time_limit(480s)
+  tab = open_page()
+  expect summary(tab) == ["27 of 72 to spare", "−4 h", "50 of 64 on time"]
+  drag(tab, [spot(8, 2), spot(13, 2)])
+  expect rail_left(tab) == "22 of 72 to spare"
+  expect tab.texts(css(".trouble")) == ["There's no way there within the day."]
+  drag(tab, [spot(8, 12), spot(13, 10)])
+  expect rail_left(tab) == "16 of 72 to spare"
+  expect tab.texts(css(".trouble")) == ["3 h late, even on clear lines."]
+  tab.type("Bygone Tunnel", "8")
+  expect summary(tab) == ["16 of 72 to spare", "−8 h", "64 of 64 on time", "Mon"]
+  expect tab.texts(css("#praise")) == ["All on time! 32 acorns arrived before being sent."]
 }
 
 test "Monday is solved by two drags and the tunnel's dial" {
