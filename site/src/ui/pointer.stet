@@ -41,8 +41,9 @@ pub fn press(event: PointerEvent) {
 }
 
 pub fn move(event: PointerEvent) {
-  @hover = point_of(event)
-  building.drag_to(event.id, point_of(event))
+  at = point_of(event)
+  @hover = at
+  building.drag_to(event.id, at)
 
   // A pointer that isn't down, or whose press may still be a tap, shows nothing.
   motion = @pointers.move(event) else return
